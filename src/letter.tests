@@ -1,0 +1,27 @@
+test "words keep their spelling, and leave out punctuation and numbers" {
+  expect words_of("Cöln, den 3. Merz 1794: „Theuerſte Baſe!“")
+    == ["Cöln", "den", "Merz", "Theuerſte", "Baſe"]
+  expect words_of("fuͤr die Thu\u{308}r") == ["fuͤr", "die", "Thu\u{308}r"]
+  expect words_of("'wie geht’s' hab' Post=Wagen") == ["wie", "geht’s", "hab", "Post", "Wagen"]
+  expect words_of(" — 12 ").is_empty()
+}
+
+test key {
+  "THÜR"            => "thür"
+  "Thu\u{308}r"     => "thür"
+  "Baſe"            => "base"
+  "daß"             => "daß"
+  "geht’s"          => "geht's"
+  "Auf\u{200c}lage" => "auflage"
+}
+
+test "blank lines and spaces are kept" {
+  expect parse(" a \r\n\nb").map(line => line.text) == [" a ", "", "b"]
+}
+
+test "every word stands in its line, and every letter is in a word" (line: Text) {
+  words = words_of(line)
+  expect words.all(word => line.contains(word) and not key(word).is_empty())
+  expect words.join("").chars.filter(c => unicode.is_letter(c))
+    == line.chars.filter(c => unicode.is_letter(c))
+}
