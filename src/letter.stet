@@ -27,7 +27,7 @@ pub fn key(word: Str) -> Text {
 }
 
 // A letter comes with its accents, such as the small e above the u of "uͤ".
-fn is_letter(grapheme: Str) -> Bool { grapheme.chars.any(c => unicode.is_letter(c)) }
+pub fn is_letter(grapheme: Str) -> Bool { grapheme.chars.any(c => unicode.is_letter(c)) }
 
 // An apostrophe or a soft hyphen belongs to a word only if it has a letter on each side.
 fn is_joiner(grapheme: Str) -> Bool { grapheme is "'" | "’" | "\u{ad}" }
