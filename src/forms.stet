@@ -1,0 +1,103 @@
+// Proposes the forms that the rules make of a word, likeliest first. There can be exponentially
+// many, so each is only made when it's wanted.
+import ./rules { Kind, Rule }
+
+// `changes` are the rules that made the form, in order, and `cost` is their total.
+pub data Form { text: Text, changes: List<Rule> = [], cost: Int = 0 }
+
+// A form that only spelling rules have made. No letter is respelled twice, which keeps the forms
+// finite, so further rules apply from the offset `untouched` on.
+type Respelling { form: Form, untouched: Int }
+
+// A form that hasn't been made yet: a rule, to be applied at an offset of an earlier respelling.
+// `parent` and `rule` are positions in their lists.
+type Proposal { cost: Int, parent: Int, offset: Int, rule: Int }
+
+Proposal is Ordered
+
+pub type Forms {
+  rules: List<Rule>,
+  max_cost: Int?,
+  written: Form?,
+  respellings: List<Respelling> = [],
+  proposals: Heap<Proposal> = Heap(),
+  least_untouched: Map<Text, Int> = Map(),
+  given: Set<Text> = Set(),
+}
+
+// The forms of `key` are itself, and what any spelling rules and then at most one rule of the kind
+// `end` make of it.
+pub fn Forms.new(key: Str, rules: [Rule], end: Kind, max_cost: Int? = none) -> Forms {
+  Forms {
+    rules: rules.filter(
+      rule => rule.kind == end or (rule.kind == :spelling and key.contains(rule.from))
+    ),
+    max_cost,
+    written: Form { text: key },
+  }
+}
+
+pub Forms is Iterator {
+  // Each form comes once, by the cheapest way to make it.
+  fn next(edit self) -> Form? {
+    loop {
+      form = try @make_cheapest()
+      if not form.text.is_empty() and not @given.has(form.text) {
+        @given.add(form.text)
+        return form
+      }
+    }
+  }
+}
+
+fn Forms.make_cheapest(edit self) -> Form? {
+  if @written.take() is some(form) {
+    @propose_from(Respelling { form, untouched: 0 })
+    return form
+  }
+
+  proposal = try @proposals.pop((a, b) => a < b)
+  parent = @respellings[proposal.parent].form
+  rule = @rules[proposal.rule]
+  front = parent.text[..proposal.offset] + rule.to
+  form = Form {
+    text: front + parent.text[proposal.offset + rule.from.size..],
+    changes: parent.changes + [rule],
+    cost: proposal.cost,
+  }
+
+  if rule.kind == :spelling { @propose_from(Respelling { form, untouched: front.size }) }
+  form
+}
+
+fn Forms.propose_from(edit self, take respelling: Respelling) {
+  text = respelling.form.text
+
+  // An earlier way to this text cost no more, so this one only helps if it leaves more to respell.
+  if @least_untouched.get(text) is some(least) and least <= respelling.untouched { return }
+  @least_untouched[text] = respelling.untouched
+
+  for index, rule in @rules {
+    cost = respelling.form.cost + rule.cost
+    if @max_cost is some(limit) and cost > limit { continue }
+    for offset in respelling.offsets_for(rule) {
+      proposal = Proposal { cost, parent: @respellings.size, offset, rule: index }
+      @proposals.push(proposal, (a, b) => a < b)
+    }
+  }
+
+  @respellings.push(respelling)
+}
+
+fn Respelling.offsets_for(self, rule: Rule) -> List<Int> {
+  text = @form.text
+  var offsets = List<Int>()
+  match rule.kind {
+    :spelling => for offset in @untouched..text.size {
+      if text.bytes[offset..].starts_with(rule.from) { offsets.push(offset) }
+    }
+    :ending | :link => if text.ends_with(rule.from) { offsets.push(text.size - rule.from.size) }
+  }
+
+  offsets
+}
