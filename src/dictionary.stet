@@ -1,0 +1,16 @@
+// What can be asked of the dictionaries, and what they answer.
+import json { Json }
+import ./period { Year }
+
+pub type Dictionary = historical | modern
+
+pub data Question { dictionary: Dictionary, form: Text }
+
+pub data Sense is Json { meaning: Text, from: Year? = none, to: Year? = none }
+  where (from else 0) <= (to else 9999), "a meaning can't end before it begins"
+
+// `see` has the headwords that the entry refers to.
+pub data Entry is Json { headword: Text, senses: List<Sense> = [], see: List<Text> = [] }
+
+// Only an empty list of entries says that the dictionary lacks the form.
+pub type Answer = entries(List<Entry>) | failed
