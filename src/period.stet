@@ -4,13 +4,13 @@ pub type Year = Int where 0 <= it <= 9999
 
 pub data Period { first: Year, last: Year } where first <= last
 
-Period is Shown {
+pub Period is Shown {
   fn text(self) -> Text {
     if @first == @last { "{@first}" } else { "{@first}-{@last}" }
   }
 }
 
-Period is FromText {
+pub Period is FromText {
   misfit = "must be a year or a span of years, such as 1794 or 1790-1810"
 
   fn read(text: Str) -> Period? {

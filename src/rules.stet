@@ -11,7 +11,7 @@ pub type Cost = Int where 1 <= it <= 1_000_000
 
 pub data Rule { kind: Kind, from: Text, to: Text, cost: Cost }
 
-Rule is Shown {
+pub Rule is Shown {
   fn text(self) -> Text {
     dash = if @kind == :spelling { "" } else { "-" }
     change = if @to.is_empty() {
