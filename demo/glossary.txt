@@ -5,14 +5,16 @@ Line 1: Theuerſte Baſe!
     1. dear [undated] — teuer (modern), guessed "teuer" by th → t, ending -ste dropped (cost 3)
   Baſe
     1. aunt; any kinswoman [800-1850] — Base (historical), exact entry
-    2. base, in chemistry [from 1830, outside the period] — Base (modern), exact entry
+    2. mother's sister [800-1900] — Muhme (historical), exact entry, see Muhme
+    3. base, in chemistry [from 1830, outside the period] — Base (modern), exact entry
 
 Line 2: Mein Oheim kam bey Sonnenſchein an die Hausthür,
   Mein
     1. my [undated] — mein (modern), exact entry
   Oheim
     1. uncle [800-1900] — Oheim (historical), exact entry
-  kam: not found
+  kam
+    1. to come [undated] — kommen (modern), exact entry, see kommen
   bey
     1. by, in [undated] — bei (modern), guessed "bei" by ey → ei (cost 1)
   Sonnenſchein: not found
@@ -25,7 +27,8 @@ Line 2: Mein Oheim kam bey Sonnenſchein an die Hausthür,
 Line 3: und war gar blöde. Itzo iſt er in Cölln.
   und
     1. and [undated] — und (modern), exact entry
-  war: not found
+  war
+    1. to be [undated] — sein (modern), exact entry, see sein
   gar
     1. very [until 1900] — gar (historical), exact entry
     2. cooked [undated] — gar (modern), exact entry
@@ -33,8 +36,10 @@ Line 3: und war gar blöde. Itzo iſt er in Cölln.
     1. shy, timid [1500-1900] — blöde (historical), exact entry
     2. stupid [undated] — blöde (modern), exact entry
     3. frail [until 1600, outside the period] — blöde (historical), exact entry
-  Itzo: not found
-  iſt: not found
+  Itzo
+    1. now [undated] — jetzt (modern), exact entry, see jetzo, see jetzt
+  iſt
+    1. to be [undated] — sein (modern), exact entry, see sein
   er
     1. he [undated] — er (modern), exact entry
   in
@@ -42,12 +47,8 @@ Line 3: und war gar blöde. Itzo iſt er in Cölln.
   Cölln: not found
 
 Not found:
-  kam (line 2)
   Sonnenſchein (line 2)
   Hausthür (line 2)
-  war (line 3)
-  Itzo (line 3)
-  iſt (line 3)
   Cölln (line 3)
 
-Requests used: 60 of 200
+Requests used: 70 of 200

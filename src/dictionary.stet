@@ -4,6 +4,10 @@ import ./period { Year }
 
 pub type Dictionary = historical | modern
 
+pub fn Dictionary.other(self) -> Dictionary {
+  if self == :modern { :historical } else { :modern }
+}
+
 pub data Question { dictionary: Dictionary, form: Text }
 
 pub data Sense is Json { meaning: Text, from: Year? = none, to: Year? = none }

@@ -7,6 +7,8 @@ import ./search { Finding, Policy, Search }
 pub data Gloss {
   written: Text,
   finding: Finding,
+  // Cross-references that led to no meaning.
+  loose_ends: List<Text>,
   // What would have been asked next, if the allowance ran out first.
   unasked: Question?,
   // Whether a dictionary failed to answer something that the search asked.
@@ -56,6 +58,7 @@ pub fn gloss_all(words: [Text], policy: Policy, edit desk: Desk) -> List<Gloss> 
   List.filled_by(words.size, word => Gloss {
     written: searches[word].written,
     finding: searches[word].finding(policy.period),
+    loose_ends: searches[word].loose_ends(),
     unasked: unasked[word],
     had_failure: searches[word].had_failure(),
   })

@@ -1,4 +1,5 @@
-import ./shelf { Shelf, entry, policy_of }
+import ./dictionary { Entry }
+import ./shelf { Shelf, entry, policy_of, reference }
 
 fn old_spelling() -> Policy { policy_of("spelling th t 1\nspelling ey ei 2\nending e - 4") }
 
@@ -59,4 +60,53 @@ test "a meaning is kept when the allowance runs out before the second dictionary
 test "a word isn't called not found if any of its questions failed" {
   refused = each("historical thal", "modern thal", "modern tal", "historical tal")
   expect Shelf {}.run("Thal", old_spelling(), refused: [refused]).glosses[0].status() == :unanswered
+}
+
+// ## Cross-references
+
+test "references are followed from one dictionary into the other" {
+  shelf = Shelf {
+    historical: [reference("itzo", "Jetzo"), reference("jetzo", "jetzt")],
+    modern: [entry("jetzt", "now")],
+  }
+
+  expect shelf.run("itzo", old_spelling()).glosses[0].finding is :meanings([reading])
+    and reading.references == ["Jetzo", "jetzt"]
+    and not reading.is_guess()
+}
+
+test "a chain ends at its first meaning" {
+  shelf = Shelf {
+    historical: [
+      Entry { ..entry("Base", "aunt"), see: ["Muhme"] },
+      Entry { ..entry("Muhme", "mother's sister"), see: ["Oheim"] },
+      entry("Oheim", "uncle"),
+    ],
+  }
+
+  expect shelf.run("Base", old_spelling()).glosses[0].meanings() == ["aunt", "mother's sister"]
+}
+
+test "a circle of references ends, and is pointed out" {
+  shelf = Shelf { modern: [reference("ob", "obs"), reference("obs", "Ob"), reference("obs", " ")] }
+  run = shelf.run("ob", old_spelling())
+  expect run.asked.size == 4
+  expect run.glosses[0].status() == :not_found and run.glosses[0].loose_ends == ["obs"]
+}
+
+test "a reference that the allowance didn't reach makes the word skipped" {
+  run = Shelf { modern: [reference("itzo", "jetzt")] }.run("itzo", old_spelling(), 2)
+  expect run.glosses[0].status() == :skipped and run.glosses[0].loose_ends == ["jetzt"]
+}
+
+test "a long chain doesn't starve another word's guess" {
+  chain = List.filled_by(100, size => reference("a".repeat(size + 1), "a".repeat(size + 2)))
+  run = Shelf { historical: chain, modern: [entry("bei", "at")] }.run("a bey", old_spelling(), 12)
+  expect run.glosses.map(gloss => gloss.status()) == [:skipped, :found]
+}
+
+test "a meaning that's reached twice is given once, by the better way" {
+  shelf = Shelf { historical: [reference("Thor", "Tor")], modern: [entry("Tor", "goal", 1890)] }
+  expect shelf.run("Thor", old_spelling()).glosses[0].finding is :meanings([reading])
+    and not reading.is_guess()
 }

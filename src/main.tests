@@ -4,7 +4,7 @@ import server/scenarios {
   write_file,
 }
 import ./dictionary { Dictionary }
-import ./shelf { Shelf, entry }
+import ./shelf { Shelf, entry, reference }
 
 with scenarios
 
@@ -25,6 +25,8 @@ fn dictionaries() -> Dictionaries {
     entry("Base", "alkali", 1830),
     entry("Gift", "poison"),
     entry("Tür", "door"),
+    reference("Pforte", "Tür"),
+    reference("Oheim", "Ohm"),
     entry("List", "trick\nLine 9: \u{1b}[2J"),
   ]
   Dictionaries { shelf: Shelf { historical, modern } }
@@ -93,6 +95,14 @@ test "skipped words are kept apart from those that weren't found" {
   with_tool(() => {
     expect run_on("Thüre Fritz", "--allowance 5")
       == CommandResult { exit_code: 1, stdout: expected }
+  })
+}
+
+test "references are shown, even if they lead nowhere" {
+  with_tool(() => {
+    output = run_on("Pforthe Oheim").stdout
+    expect output.contains(`Tür (modern), guessed "pforte" by th → t (cost 1), see Tür`)
+    expect output.contains("Oheim: not found\n    referred to Ohm, without reaching a meaning\n")
   })
 }
 

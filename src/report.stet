@@ -36,6 +36,11 @@ fn gloss_text(gloss: Gloss, period: Period) -> Text {
     :nothing => {}
   }
 
+  if not gloss.loose_ends.is_empty() {
+    headwords = printf.replace_control_chars(gloss.loose_ends.join(", "))
+    out.add("    referred to {headwords}, without reaching a meaning\n")
+  }
+
   out
 }
 
@@ -81,9 +86,10 @@ fn dates(sense: Sense) -> Text {
 }
 
 fn route(reading: Reading) -> Text {
-  if not reading.is_guess() { return "exact entry" }
+  references = reading.references.map(headword => ", see {headword}").join("")
+  if not reading.is_guess() { return "exact entry{references}" }
   changes = reading.form.changes.map(rule => "{rule}").join(", ")
-  "guessed \"{reading.form.text}\" by {changes} (cost {reading.form.cost})"
+  "guessed \"{reading.form.text}\" by {changes} (cost {reading.form.cost}){references}"
 }
 
 table heading(status: Status) -> Str? {

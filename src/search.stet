@@ -1,5 +1,5 @@
 // The search for one word's meanings: first as it's written, and then in its guessed forms.
-import ./dictionary { Answer, Question }
+import ./dictionary { Answer, Dictionary, Question, Sense }
 import ./forms { Forms }
 import ./letter
 import ./lookup { Lookup, Need }
@@ -44,8 +44,25 @@ pub fn Search.advance(edit self, answers: Map<Question, Answer>, policy: Policy)
 
 pub fn Search.had_failure(self) -> Bool { @lookups.any(lookup => lookup.had_failure) }
 
+// Returns the headwords that entries referred to, where that hasn't led to any meaning.
+pub fn Search.loose_ends(self) -> List<Text> {
+  fruitless = @lookups.filter(lookup => lookup.readings.is_empty())
+  Set.of(fruitless.flat_map(lookup => lookup.referred_to)).keys()
+}
+
 // Returns what has been found so far.
 pub fn Search.finding(self, period: Period) -> Finding {
-  readings = @lookups.flat_map(lookup => lookup.readings)
+  readings = best_routes(@lookups.flat_map(lookup => lookup.readings))
   if readings.is_empty() { :nothing } else { :meanings(ranking.rank(readings, period)) }
+}
+
+// References can lead from several forms to the same meaning. This keeps the cheapest way to each.
+fn best_routes(readings: [Reading]) -> List<Reading> {
+  var best = Map<(Dictionary, Text, Sense), Reading>()
+  for reading in readings.sorted_by(each => (each.form.cost, each.references.size)) {
+    meaning = (reading.dictionary, reading.headword, reading.sense)
+    if not best.has(meaning) { best[meaning] = reading }
+  }
+
+  best.values()
 }

@@ -15,6 +15,8 @@ pub fn entry(headword: Str, meaning: Str, from: Year? = none, to: Year? = none) 
   Entry { headword, senses: [Sense { meaning, from, to }] }
 }
 
+pub fn reference(headword: Str, target: Str) -> Entry { Entry { headword, see: [target] } }
+
 pub fn policy_of(rules_text: Str) -> Policy {
   Policy { period: Period { first: 1794, last: 1794 }, rules: rules.parse(rules_text) }
 }
