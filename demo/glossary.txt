@@ -17,12 +17,22 @@ Line 2: Mein Oheim kam bey Sonnenſchein an die Hausthür,
     1. to come [undated] — kommen (modern), exact entry, see kommen
   bey
     1. by, in [undated] — bei (modern), guessed "bei" by ey → ei (cost 1)
-  Sonnenſchein: not found
+  Sonnenſchein
+    compound of Sonnen + ſchein
+    Sonnen
+      1. sun [undated] — Sonne (modern), guessed "sonne" by link -n dropped (cost 1)
+    ſchein
+      1. shine [undated] — Schein (modern), exact entry
   an
     1. at, to [undated] — an (modern), exact entry
   die
     1. the [undated] — die (modern), exact entry
-  Hausthür: not found
+  Hausthür
+    compound of Haus + thür
+    Haus
+      1. house [undated] — Haus (modern), exact entry
+    thür
+      1. door [undated] — Tür (modern), guessed "tür" by th → t (cost 1)
 
 Line 3: und war gar blöde. Itzo iſt er in Cölln.
   und
@@ -47,8 +57,6 @@ Line 3: und war gar blöde. Itzo iſt er in Cölln.
   Cölln: not found
 
 Not found:
-  Sonnenſchein (line 2)
-  Hausthür (line 2)
   Cölln (line 3)
 
-Requests used: 70 of 200
+Requests used: 98 of 200

@@ -1,8 +1,14 @@
 // Shares the allowance among a letter's words, and says how each word's search ended.
 import web { Http }
+import ./compound { Piece, Splitter }
 import ./desk { Desk }
-import ./dictionary { Question }
-import ./search { Finding, Policy, Search }
+import ./dictionary { Answer, Question }
+import ./lookup { Need }
+import ./period { Period }
+import ./ranking { Reading }
+import ./search { Policy, Search }
+
+pub type Finding = meanings(List<Reading>) | compound(List<Piece>) | nothing
 
 pub data Gloss {
   written: Text,
@@ -29,8 +35,36 @@ pub fn Gloss.status(self) -> Status {
   if @unasked is not none { :skipped } else if @had_failure { :unanswered } else { :not_found }
 }
 
-// A search's place in the queue. At equal cost the words take turns, so that one can't use up
-// the allowance while the others wait.
+// All the work on one word. It's only split once every form of the whole word has failed.
+type Inquiry { word: Text, whole: Search, splitter: Splitter? = none, need: Need? = none }
+
+fn Inquiry.advance(edit self, answers: Map<Question, Answer>, policy: Policy) {
+  if @splitter is none {
+    @need = @whole.advance(answers, policy)
+    if @need is none and not @whole.has_meaning() { @splitter = Splitter(@word, policy) }
+  }
+
+  if edit @splitter is some(splitter) { @need = splitter.advance(answers, policy) }
+}
+
+fn Inquiry.finding(self, period: Period) -> Finding {
+  if @whole.has_meaning() { return :meanings(@whole.readings(period)) }
+  if @splitter is some(splitter) and splitter.pieces() is some(pieces) { return :compound(pieces) }
+  :nothing
+}
+
+fn Inquiry.gloss(self, period: Period) -> Gloss {
+  Gloss {
+    written: @word,
+    finding: @finding(period),
+    loose_ends: @whole.loose_ends(),
+    unasked: @need?.question,
+    had_failure: @whole.had_failure() or @splitter?.had_failure == true,
+  }
+}
+
+// A word's place in the queue. At equal cost the words take turns, so that one can't use up the
+// allowance while the others wait.
 type Turn { cost: Int, round: Int, word: Int }
 
 Turn is Ordered
@@ -39,27 +73,20 @@ Turn is Ordered
 pub fn gloss_all(words: [Text], policy: Policy, edit desk: Desk) -> List<Gloss> {
   claim Http.send.calls.size <= old desk.requests_left - desk.requests_left
 
-  var searches = words.map(word => Search(word, policy))
-  var unasked = List<Question?>(), queue = Heap<Turn>()
+  var inquiries = words.map(word => Inquiry { word, whole: Search.of_word(word, policy) })
+  var queue = Heap<Turn>()
   for word in 0..words.size {
-    unasked.push(none)
     queue.push(Turn { cost: 0, round: 0, word }, (a, b) => a < b)
   }
 
   while queue.pop((a, b) => a < b) is some(turn) {
-    if unasked[turn.word] is some(question) and not desk.ask(question) { continue }
-    need = searches[turn.word].advance(desk.answers, policy)
-    unasked[turn.word] = need?.question
-    if need is some(next) {
-      queue.push(Turn { ..turn, cost: next.cost, round: turn.round + 1 }, (a, b) => a < b)
+    edit inquiry = inquiries[turn.word]
+    if inquiry.need is some(need) and not desk.ask(need.question) { continue }
+    inquiry.advance(desk.answers, policy)
+    if inquiry.need is some(need) {
+      queue.push(Turn { ..turn, cost: need.cost, round: turn.round + 1 }, (a, b) => a < b)
     }
   }
 
-  List.filled_by(words.size, word => Gloss {
-    written: searches[word].written,
-    finding: searches[word].finding(policy.period),
-    loose_ends: searches[word].loose_ends(),
-    unasked: unasked[word],
-    had_failure: searches[word].had_failure(),
-  })
+  inquiries.map(inquiry => inquiry.gloss(policy.period))
 }

@@ -29,6 +29,17 @@ pub fn key(word: Str) -> Text {
 // A letter comes with its accents, such as the small e above the u of "uͤ".
 pub fn is_letter(grapheme: Str) -> Bool { grapheme.chars.any(c => unicode.is_letter(c)) }
 
+// Returns the byte offset of each letter. A word can be cut there without losing an accent.
+pub fn letter_offsets(word: Str) -> List<Int> {
+  var offsets = List<Int>(), offset = 0
+  for grapheme in unicode.graphemes(word) {
+    if is_letter(grapheme) { offsets.push(offset) }
+    offset += grapheme.size
+  }
+
+  offsets
+}
+
 // An apostrophe or a soft hyphen belongs to a word only if it has a letter on each side.
 fn is_joiner(grapheme: Str) -> Bool { grapheme is "'" | "’" | "\u{ad}" }
 

@@ -13,17 +13,19 @@ import ./glossary { Gloss }
 import ./letter
 import ./period { Period }
 import ./report
-import ./rules { Rule }
-import ./search { Policy }
+import ./rules { Cost, Rule }
+import ./search { LetterCount, Policy }
 
 // Prints a line-by-line glossary of an old German letter, from the dictionaries at HISTORICAL_URL
 // and MODERN_URL.
 data Options {
   letter: cli.FileOrDash,  // the transcription, in UTF-8, or - for standard input
-  period: Period,          // when the letter was written, as in 1794 or 1790-1810
-  rules: cli.File,         // your weighted rules
-  allowance: Size = 200,   // the most requests to send, to both dictionaries together
-  max_cost: Size?,         // try no form whose rules cost more than this in all
+  period: Period,  // when the letter was written, as in 1794 or 1790-1810
+  rules: cli.File,  // your weighted rules
+  allowance: Size = 200,  // the most requests to send, to both dictionaries together
+  max_cost: Size?,  // try no form whose rules cost more than this in all
+  split_cost: Cost = search.default_split_cost,  // the cost of each cut in a compound
+  min_piece: LetterCount = search.default_min_piece,  // the fewest letters in a compound's piece
 }
 
 Options is cli.Cli { letter as "LETTER", period as "--period YEARS" }
@@ -62,6 +64,8 @@ fn run(options: Options) -> u8 {
     period: options.period,
     rules: read_rules(options.rules),
     max_cost: options.max_cost,
+    split_cost: options.split_cost,
+    min_piece: options.min_piece,
   }
 
   var desk = open_desk(options.allowance) catch e { fail Failure.bad_input("{e}") }

@@ -33,6 +33,12 @@ fn gloss_text(gloss: Gloss, period: Period) -> Text {
   var out = "  {gloss.written}{remark(gloss)}\n"
   match gloss.finding {
     :meanings(readings) => out.add(readings_text(readings, period, "    "))
+    :compound(pieces) => {
+      out.add("    compound of {pieces.map(piece => piece.written).join(" + ")}\n")
+      for piece in pieces {
+        out.add("    {piece.written}\n{readings_text(piece.readings, period, "      ")}")
+      }
+    }
     :nothing => {}
   }
 

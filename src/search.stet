@@ -1,28 +1,44 @@
-// The search for one word's meanings: first as it's written, and then in its guessed forms.
+// The search for the meanings of one word, or of one piece of a compound: first as it's written,
+// and then in its guessed forms.
 import ./dictionary { Answer, Dictionary, Question, Sense }
 import ./forms { Forms }
 import ./letter
 import ./lookup { Lookup, Need }
 import ./period { Period }
 import ./ranking { Reading }
-import ./rules { Rule }
+import ./rules { Cost, Kind, Rule }
 
-// What the translator chose. No form is tried whose rules cost more than `max_cost` in all.
-pub data Policy { period: Period, rules: List<Rule>, max_cost: Int? = none }
+pub type LetterCount = Size where it >= 1
 
-pub type Finding = meanings(List<Reading>) | nothing
+pub const default_split_cost = 2
+pub const default_min_piece = 3
+
+// What the translator chose. The options in main.stet explain each field.
+pub data Policy {
+  period: Period,
+  rules: List<Rule>,
+  max_cost: Int? = none,
+  split_cost: Cost = default_split_cost,
+  min_piece: LetterCount = default_min_piece,
+}
 
 pub type Search {
-  pub readonly written: Text,
   forms: Forms,
+  min_letters: Int,
   // Only the last of these can be unfinished.
   lookups: List<Lookup> = [],
   // The cost of the first form that had a meaning which the writer could have meant.
   settled_at: Int? = none,
 }
 
-pub fn Search.new(written: Str, policy: Policy) -> Search {
-  Search { written, forms: Forms(letter.key(written), policy.rules, :ending, policy.max_cost) }
+pub fn Search.of_word(word: Str, policy: Policy) -> Search {
+  Search { forms: Forms(letter.key(word), policy.rules, :ending, policy.max_cost), min_letters: 1 }
+}
+
+pub fn Search.of_piece(piece: Str, is_last: Bool, policy: Policy) -> Search {
+  end: Kind = if is_last { :ending } else { :link }
+  forms = Forms(letter.key(piece), policy.rules, end, policy.max_cost)
+  Search { forms, min_letters: policy.min_piece }
 }
 
 // Returns none once the search is finished.
@@ -38,8 +54,21 @@ pub fn Search.advance(edit self, answers: Map<Question, Answer>, policy: Policy)
     // Forms that are just as likely are still tried, so that the order of the rules can't decide.
     form = try @forms.next()
     if @settled_at is some(cost) and form.cost > cost { return none }
-    @lookups.push(Lookup(form))
+    if letter.letter_offsets(form.text).size >= @min_letters { @lookups.push(Lookup(form)) }
   }
+}
+
+pub fn Search.has_meaning(self) -> Bool { @lookups.any(lookup => not lookup.readings.is_empty()) }
+
+// Returns the cost of the first form that had a meaning, or else of the latest that was tried.
+pub fn Search.least_cost(self) -> Int {
+  var cost = 0
+  for lookup in @lookups {
+    cost = lookup.form.cost
+    if not lookup.readings.is_empty() { break }
+  }
+
+  cost
 }
 
 pub fn Search.had_failure(self) -> Bool { @lookups.any(lookup => lookup.had_failure) }
@@ -50,10 +79,9 @@ pub fn Search.loose_ends(self) -> List<Text> {
   Set.of(fruitless.flat_map(lookup => lookup.referred_to)).keys()
 }
 
-// Returns what has been found so far.
-pub fn Search.finding(self, period: Period) -> Finding {
-  readings = best_routes(@lookups.flat_map(lookup => lookup.readings))
-  if readings.is_empty() { :nothing } else { :meanings(ranking.rank(readings, period)) }
+// Returns the meanings that have been found so far, best first.
+pub fn Search.readings(self, period: Period) -> List<Reading> {
+  ranking.rank(best_routes(@lookups.flat_map(lookup => lookup.readings)), period)
 }
 
 // References can lead from several forms to the same meaning. This keeps the cheapest way to each.

@@ -1,0 +1,117 @@
+// Splits a word into pieces that the dictionaries know. This is Dijkstra's search for the cheapest
+// path from the word's start to its end, where each edge is a piece that has to be searched for.
+import ./dictionary { Answer, Question }
+import ./letter
+import ./lookup { Need }
+import ./ranking { Reading }
+import ./search { Policy, Search }
+
+// A piece keeps any linking letters, so "Sonnenschein" is "Sonnen" and "schein".
+pub data Piece { written: Text, readings: List<Reading> }
+
+pub spec fn letters_of(pieces: [Piece]) -> [u8] { pieces.flat_map(piece => piece.written.bytes) }
+
+// A possible piece, from one letter up to another. `base_cost` is for the pieces before it and for
+// the cuts, and `cost` adds the least that the piece's own form can cost.
+type Candidate { start: Int, end: Int, base_cost: Int, cost: Int }
+
+// A piece that has a meaning. `start` is a byte offset.
+type Found { start: Int, readings: List<Reading> }
+
+pub type Splitter {
+  pub readonly word: Text,
+  // The byte offset of each letter, and then of the word's end.
+  offsets: List<Int>,
+  queue: Heap<Candidate> = Heap(),
+  searches: Map<(Int, Int), Search> = Map(),
+  // The last piece of the cheapest way to each byte offset that has been reached.
+  reached: Map<Int, Found> = Map(),
+  pub readonly had_failure: Bool = false,
+}
+
+pub fn Splitter.new(word: Str, policy: Policy) -> Splitter {
+  var splitter = Splitter { word, offsets: letter.letter_offsets(word) + [word.size] }
+  splitter.propose_from(0, 0, policy)
+  splitter
+}
+
+fn Splitter.letter_count(self) -> Int { @offsets.size - 1 }
+
+// At equal cost it saves requests to finish a split that's begun, and to cut near the middle.
+fn Candidate.order(self, letter_count: Int) -> (Int, Int, Int, Int) {
+  (@cost, -@start, (2 * @end - @start - letter_count).abs(), @end)
+}
+
+fn Splitter.enqueue(edit self, candidate: Candidate) {
+  count = @letter_count()
+  @queue.push(candidate, (a, b) => a.order(count) < b.order(count))
+}
+
+fn Splitter.dequeue(edit self) -> Candidate? {
+  count = @letter_count()
+  @queue.pop((a, b) => a.order(count) < b.order(count))
+}
+
+fn Splitter.propose_from(edit self, start: Int, cost: Int, policy: Policy) {
+  // The whole word isn't a piece, and has been searched for already.
+  if start > 0 {
+    @enqueue(Candidate { start, end: @letter_count(), base_cost: cost, cost })
+  }
+
+  cost_with_cut = cost + policy.split_cost
+  for end in start + policy.min_piece..=@letter_count() - policy.min_piece {
+    @enqueue(Candidate { start, end, base_cost: cost_with_cut, cost: cost_with_cut })
+  }
+}
+
+// Returns none once it has a split, or has ruled them all out.
+pub fn Splitter.advance(edit self, answers: Map<Question, Answer>, policy: Policy) -> Need? {
+  loop {
+    candidate = try @dequeue()
+    span = (candidate.start, candidate.end)
+    (start, end) = (@offsets[candidate.start], @offsets[candidate.end])
+    is_last = end == @word.size
+    var search =
+      @searches.swap_remove(span) else Search.of_piece(@word[start..end], is_last, policy)
+    if @reached.get(end) is some(found) and found.start != start { continue }
+
+    need = search.advance(answers, policy)
+    if search.had_failure() { @had_failure = true }
+    cost = candidate.base_cost + search.least_cost()
+    if cost > candidate.cost {
+      @searches[span] = search
+      @enqueue(Candidate { ..candidate, cost })
+      continue
+    }
+
+    // A piece counts from its first meaning on, in case the allowance ends before its search does.
+    if search.has_meaning() {
+      @reached[end] = Found { start, readings: search.readings(policy.period) }
+    }
+
+    if need is some(next) {
+      @searches[span] = search
+      @enqueue(candidate)
+      return Need { ..next, cost: candidate.base_cost + next.cost }
+    }
+
+    if not search.has_meaning() { continue }
+    if is_last { @queue.clear() } else { @propose_from(candidate.end, cost, policy) }
+  }
+}
+
+// Returns the split, if one has been found.
+pub fn Splitter.pieces(self) -> List<Piece>? {
+  claim if result is some(pieces) { letters_of(pieces) == @word.bytes }
+
+  var pieces = List<Piece>(), end = @word.size
+  while end > 0 {
+    invariant 0 <= end <= @word.size and letters_of(pieces) == @word.bytes[end..]
+
+    found = try @reached.get(end)
+    pieces.insert(0, Piece { written: @word[found.start..end], readings: found.readings })
+    end = found.start
+  }
+
+  pieces
+}

@@ -1,0 +1,62 @@
+import ./glossary { Gloss }
+import ./shelf { Shelf, entry, policy_of, reference }
+
+fn old_spelling() -> Policy {
+  policy_of("spelling th t 1\nspelling uͤ ü 1\nending en - 2\nlink s - 1\nlink - e 3")
+}
+
+fn nouns() -> Shelf {
+  headwords = "Amt Ei Gelb Haus Kirche Schlüssel Stube Tube Turm Tür Wach Weg Wegweiser Weiser"
+  Shelf {
+    historical: [reference("Gaden", "Stube")],
+    modern: headwords.words().map(headword => entry(headword, "a meaning")),
+  }
+}
+
+fn Gloss.split(self) -> Text? {
+  :compound(pieces) = @finding else return none
+  pieces.map(piece => "{piece.written}={piece.readings[0].headword}").join(" ")
+}
+
+fn split(word: Str) -> Text? { nouns().run(word, old_spelling()).glosses[0].split() }
+
+test split {
+  "Hausthür"          => "Haus=Haus thür=Tür"
+  "HAUSTHÜREN"        => "HAUS=Haus THÜREN=Tür"
+  "Hausthuͤrſchlüſſel" => "Haus=Haus thuͤr=Tür ſchlüſſel=Schlüssel"
+  "Amtsweg"           => "Amts=Amt weg=Weg"
+  "Kirchthurm"        => "Kirch=Kirche thurm=Turm"
+  "Thurmgaden"        => "Thurm=Turm gaden=Stube"
+  "Wachstube"         => "Wach=Wach stube=Stube"  // "Wachs" and "tube" would take a rule.
+  "Wegweiser"         => none                     // A word that's known isn't split.
+  "Hausxthür"         => none
+  "Hausthürx"         => none
+  "Wegamts"           => none  // A link can't end the word.
+  "Thürenhaus"        => none  // An ending can't stand inside it.
+  "Eigelb"            => none
+  "Eishaus"           => none  // A rule can't make a piece shorter than the minimum.
+}
+
+test "the translator can allow shorter pieces" {
+  policy = Policy { ..old_spelling(), min_piece: 2 }
+  expect nouns().run("Eigelb", policy).glosses[0].split() == "Ei=Ei gelb=Gelb"
+}
+
+test "a split reuses the answers for other words" {
+  run = nouns().run("Haus Thür Hausthür", old_spelling())
+  expect run.glosses[2].split() == "Haus=Haus thür=Tür"
+  expect Set.of(run.asked).size == run.asked.size
+}
+
+test "half a split is never shown, and makes the word skipped" {
+  needed = nouns().run("Hausthür", old_spelling()).asked.size
+  for allowance in 0..needed {
+    gloss = nouns().run("Hausthür", old_spelling(), allowance).glosses[0]
+    expect gloss.status() == if allowance == needed - 1 { :unfinished } else { :skipped }
+  }
+}
+
+test "a word isn't called not found if a question about a piece failed" {
+  run = nouns().run("Hausthür", old_spelling(), refused: ["modern haus"])
+  expect run.glosses[0].status() == :unanswered
+}
