@@ -4,4 +4,4 @@ stet 55 sha384:26ddffcae810c9e652173bd82c143449b901fbec22662ef3d37be99e9c436ea6b
 limits src/main.stet
   may read args
   may connect to $HISTORICAL_URL, $MODERN_URL
-  only src/desk may use network
+  only src/desk, src/main may use network  // main just makes the connection pool.

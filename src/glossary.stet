@@ -53,13 +53,15 @@ fn Inquiry.finding(self, period: Period) -> Finding {
   :nothing
 }
 
-fn Inquiry.gloss(self, period: Period) -> Gloss {
+// An open question isn't blamed on the allowance if there was no dictionary left to put it to.
+fn Inquiry.gloss(self, period: Period, desk: Desk) -> Gloss {
+  is_stranded = @need is not none and desk.has_given_up_on_both()
   Gloss {
     written: @word,
     finding: @finding(period),
     loose_ends: @whole.loose_ends(),
-    unasked: @need?.question,
-    had_failure: @whole.had_failure() or @splitter?.had_failure == true,
+    unasked: if is_stranded { none } else { @need?.question },
+    had_failure: is_stranded or @whole.had_failure() or @splitter?.had_failure == true,
   }
 }
 
@@ -88,5 +90,5 @@ pub fn gloss_all(words: [Text], policy: Policy, edit desk: Desk) -> List<Gloss> 
     }
   }
 
-  inquiries.map(inquiry => inquiry.gloss(policy.period))
+  inquiries.map(inquiry => inquiry.gloss(policy.period, desk))
 }

@@ -3,6 +3,7 @@
 // Prints a line-by-line glossary of an old German letter. HISTORICAL_URL and MODERN_URL say where
 // the two dictionaries are.
 import cli
+import client
 import error
 import io
 import settings
@@ -89,10 +90,14 @@ fn report_error(code: u8, message: Str) -> u8 {
 
 fn main() -> u8 {
   options = cli.read<Options>("glossary") catch e { return cli.report(e) }
-  run(options) catch failure {
-    match failure {
-      :bad_input(message) => report_error(2, message)
-      :output_lost(message) => report_error(4, message)
+
+  // The pool is quiet, since `run` reports each dictionary's trouble once.
+  with web.Http = client.new_pool(quiet: true) {
+    run(options) catch failure {
+      match failure {
+        :bad_input(message) => report_error(2, message)
+        :output_lost(message) => report_error(4, message)
+      }
     }
   }
 }

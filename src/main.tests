@@ -1,23 +1,32 @@
 // These tests run the real main against two fake dictionaries, on a simulated network.
 import server/scenarios {
-  CommandResult, FakeResponse, PeerRequest, Peers, peer_address, run_command, start_command,
-  write_file,
+  Behavior, CommandResult, FakeResponse, PeerRequest, PeerResponse, Peers, checkpoint, set_peer,
+  set_peer_behavior, peer_address, run_command, start_command, write_file,
 }
 import ./dictionary { Dictionary }
 import ./shelf { Shelf, entry, reference }
 
 with scenarios
 
-shared type Dictionaries { shelf: Shelf }
+shared type Dictionaries {
+  shelf: Shelf,
+  // These are sent first, whatever is asked.
+  mishaps: Deque<FakeResponse> = Deque(),
+  request_times: List<Moment> = [],
+}
 
 Dictionaries is Peers {
   fn respond(edit self, request: PeerRequest) -> FakeResponse {
     expect request.route == ["GET", "entries"]
+    @request_times.push(request.at)
+    if @mishaps.pop_front() is some(response) { return response }
     dictionary = Dictionary.from_name(request.peer) else panic("unknown peer")
     form = request.query.get("word") else return FakeResponse { status: 400 }
     FakeResponse { body: @shelf.reply(dictionary, form) }
   }
 }
+
+fn Dictionaries.fail_next(edit self, response: FakeResponse) { @mishaps.push_back(response) }
 
 fn dictionaries() -> Dictionaries {
   historical = [entry("Base", "aunt", 800, 1850), entry("Gift", "present", to: 1800)]
@@ -144,5 +153,83 @@ test "lost output is reported" {
     process = start_command("letter --period 1794 --rules rules")
     process.close_output()
     expect process.wait_for_exit(1m) == 4
+  })
+}
+
+// ## Dictionaries that fail
+
+fn busy(seconds: Int) -> FakeResponse {
+  FakeResponse { status: 429, headers: [("retry-after", "{seconds}")] }
+}
+
+test "a busy dictionary gets the pause that it asks for, and the retry is counted" {
+  with_tool(() => {
+    Peers.fail_next(busy(20))
+    run = run_on("Gift")
+    expect run.exit_code == 0 and run.stderr == ""
+    expect run.stdout.contains("1. present") and run.stdout.contains("Requests used: 3 of")
+    expect Peers.request_times[1] - Peers.request_times[0] >= 20s
+  })
+}
+
+test "a dictionary that asks for an hour's pause isn't asked again" {
+  with_tool(() => {
+    Peers.fail_next(busy(3600))
+    run = run_on("Gift Base")
+
+    // The other three requests ask the modern dictionary for "gift", "base" and "bas".
+    expect run.exit_code == 3 and Peers.request_times.size == 4
+  })
+}
+
+test "a broken dictionary is given up on, and the other's meanings come with a warning" {
+  with_tool(() => {
+    set_peer("historical", :status(503))
+    run = run_on("Gift Lotte Fritz Thüre")
+    expect run.exit_code == 3
+    expect run.stderr == "glossary: the historical dictionary failed: it answered with status 503\n"
+    expect run.stdout.contains("Gift: unfinished, a dictionary failed\n    1. poison")
+    expect run.stdout.contains("Thüre: unfinished, a dictionary failed\n    1. door")
+
+    // Three questions were each tried twice, and the modern dictionary answered eight.
+    expect run.stdout.ends_with(
+      "Unanswered because a dictionary failed:\n  Lotte (line 1)\n  Fritz (line 1)\n"
+        + "\nRequests used: 14 of 200\n"
+    )
+  })
+}
+
+test "with no dictionary left, words are unanswered, however many forms they have" {
+  trouble: PeerResponse = each(:down, :stall, :drop, :status(404))
+  with_tool(() => {
+    for name in ["historical", "modern"] { set_peer(name, trouble) }
+    run = run_on("Gift " + "th".repeat(60))
+    expect run.exit_code == 3 and run.stderr.lines().size == 2
+    expect run.stdout.count(": unanswered, a dictionary failed\n") == 2
+  })
+}
+
+test "a request whose reused connection closes isn't sent again uncounted" {
+  with_tool(() => {
+    found_nothing = FakeResponse { body: `{"entries": []}` }
+    for response in [found_nothing, found_nothing, FakeResponse { status: 0 }] {
+      Peers.fail_next(response)
+    }
+
+    expect run_on("Thüre", "--allowance 3").exit_code == 3
+    expect Peers.request_times.size == 3
+  })
+}
+
+test "whatever fails, the allowance holds and no known word is called not found" {
+  with_tool(() => {
+    set_peer("modern", :flaky(30))
+    since = checkpoint()
+    run = simulate(() => run_on("Gift Thüre Pforthe", "--allowance 14"))
+    expect since.outgoing_calls("GET").size <= 14
+    expect not run.stdout.contains("not found")
+    if run.exit_code == 0 {
+      expect run.stdout.contains("1. present") and run.stdout.count("1. door") == 2
+    }
   })
 }
