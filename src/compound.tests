@@ -24,6 +24,8 @@ test split {
   "Hausthür"          => "Haus=Haus thür=Tür"
   "HAUSTHÜREN"        => "HAUS=Haus THÜREN=Tür"
   "Hausthuͤrſchlüſſel" => "Haus=Haus thuͤr=Tür ſchlüſſel=Schlüssel"
+  "Haus¬thür"         => "Haus¬=Haus thür=Tür"
+  "Hausthü-ren"       => "Haus=Haus thü-ren=Tür"
   "Amtsweg"           => "Amts=Amt weg=Weg"
   "Kirchthurm"        => "Kirch=Kirche thurm=Turm"
   "Thurmgaden"        => "Thurm=Turm gaden=Stube"

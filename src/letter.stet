@@ -1,6 +1,7 @@
 // Divides a letter into lines and words, which keep the spelling that they were written in.
 import unicode
 
+// A word that's broken across lines belongs to the first, and keeps its mark: "Freund=schaft".
 pub data Line { text: Text, words: List<Text> }
 
 pub fn parse(text: Str) -> List<Line> {
@@ -8,7 +9,48 @@ pub fn parse(text: Str) -> List<Line> {
   claim result.size == text.lines().size
   claim every at, line in result { line.text == text.lines()[at] }
 
-  text.lines().map(line => Line { text: line, words: words_of(line) })
+  lines = text.lines()
+  words = words_by_line(lines)
+  List.filled_by(lines.size, at => Line { text: lines[at], words: words[at] })
+}
+
+const break_marks: [Str] = ["-", "=", "¬", "⸗", "‐", "\u{ad}"]
+
+fn words_by_line(lines: [Str]) -> List<List<Text>> {
+  var words = lines.map(line => words_of(line))
+
+  // This goes upward, so that a word can be broken more than once.
+  for at in reverse 1..lines.size {
+    mark = break_mark(lines[at - 1]) else continue
+    if not may_continue_word(lines[at], mark) { continue }
+    rest = words[at].remove(0)
+    edit front = words[at - 1].last() else panic("a break mark follows a word")
+    front += mark + rest
+  }
+
+  words
+}
+
+// Returns the mark that ends a line, if it comes straight after a letter.
+fn break_mark(line: Str) -> Text? {
+  last_word = try words_of(line).last()
+  for mark in break_marks {
+    if unicode.trim(line).ends_with(last_word + mark) { return mark }
+  }
+
+  none
+}
+
+// Some writers repeat the mark on the second line. In "Haus- und Hofhund", it doesn't break a word.
+fn may_continue_word(line: Str, mark: Str) -> Bool {
+  first_word = words_of(line).first() else return false
+  unicode.trim(line).trim_prefix(mark).starts_with(first_word)
+    and key(first_word) is not "und" | "oder" | "u"
+}
+
+// Returns the key of one of the letter's words, or of a piece of one.
+pub fn unbroken_key(word: Str) -> Text {
+  key(unicode.graphemes(word).filter(grapheme => not break_marks.has(grapheme)).join(""))
 }
 
 // Returns the form in which a word is looked up. It evens out only how the same letters were typed:

@@ -25,3 +25,16 @@ test "every word stands in its line, and every letter is in a word" (line: Text)
   expect words.join("").chars.filter(c => unicode.is_letter(c))
     == line.chars.filter(c => unicode.is_letter(c))
 }
+
+fn listed(text: Str) -> Text { parse(text).map(line => line.words.join(" ")).join("/") }
+
+test listed {
+  "in Freund-\nschaft Dein" => "in Freund-schaft/Dein"
+  "Freund= \n =schaft"      => "Freund=schaft/"
+  "Freund¬\nschaf⸗\nten"    => "Freund¬schaf⸗ten//"
+  "Haus-\nund Hofhund"      => "Haus/und Hofhund"
+  "so -\nnun"               => "so/nun"
+  "Freund-\n\nschaft"       => "Freund//schaft"
+  "Freund-\n[...] nun"      => "Freund/nun"
+  "Freund-"                 => "Freund"
+}

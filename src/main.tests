@@ -115,6 +115,14 @@ test "references are shown, even if they lead nowhere" {
   })
 }
 
+test "a broken word is looked up whole, and both lines stay as they were" {
+  with_tool(() => {
+    output = run_on("Ba=\nſe!").stdout
+    expect output.contains("Line 1: Ba=\n  Ba=ſe\n    1. aunt")
+      and output.contains("Line 2: ſe!\n\n")
+  })
+}
+
 test "--max-cost rules out unlikely forms" {
   with_tool(() => {
     expect run_on("Thüre", "--max-cost 2").stdout.contains("Thüre: not found")

@@ -32,12 +32,15 @@ pub type Search {
 }
 
 pub fn Search.of_word(word: Str, policy: Policy) -> Search {
-  Search { forms: Forms(letter.key(word), policy.rules, :ending, policy.max_cost), min_letters: 1 }
+  Search {
+    forms: Forms(letter.unbroken_key(word), policy.rules, :ending, policy.max_cost),
+    min_letters: 1,
+  }
 }
 
 pub fn Search.of_piece(piece: Str, is_last: Bool, policy: Policy) -> Search {
   end: Kind = if is_last { :ending } else { :link }
-  forms = Forms(letter.key(piece), policy.rules, end, policy.max_cost)
+  forms = Forms(letter.unbroken_key(piece), policy.rules, end, policy.max_cost)
   Search { forms, min_letters: policy.min_piece }
 }
 
