@@ -41,6 +41,7 @@ pub fn Desk.has_given_up_on_both(self) -> Bool { @historical.is_given_up and @mo
 // it.
 pub fn Desk.ask(edit self, question: Question) -> Bool {
   // Every request comes out of the allowance, and none is sent for an answer that's known.
+  claim Http.send.calls.size <= old @requests_left
   claim Http.send.calls.size <= old @requests_left - @requests_left
   claim if (old @answers).has(question) { result and Http.send never called }
   claim result or old @requests_left == 0 or @has_given_up_on_both()

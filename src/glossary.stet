@@ -37,8 +37,11 @@ pub fn Gloss.status(self) -> Status {
 
 // All the work on one word. It's only split once every form of the whole word has failed.
 type Inquiry { word: Text, whole: Search, splitter: Splitter? = none, need: Need? = none }
+  claim if @splitter is some(splitter) { splitter.word == @word }
 
 fn Inquiry.advance(edit self, answers: Map<Question, Answer>, policy: Policy) {
+  claim @word == old @word
+
   if @splitter is none {
     @need = @whole.advance(answers, policy)
     if @need is none and not @whole.has_meaning() { @splitter = Splitter(@word, policy) }
@@ -53,14 +56,20 @@ fn Inquiry.finding(self, period: Period) -> Finding {
   :nothing
 }
 
-// An open question isn't blamed on the allowance if there was no dictionary left to put it to.
-fn Inquiry.gloss(self, period: Period, desk: Desk) -> Gloss {
-  is_stranded = @need is not none and desk.has_given_up_on_both()
+// A question is only left open if the allowance ran out, or else both dictionaries were given up
+// on.
+fn Inquiry.gloss(self, period: Period, ran_out: Bool) -> Gloss {
+  claim result.written == @word
+  claim if result.finding is :compound(pieces) { compound.letters_of(pieces) == @word.bytes }
+  claim (result.unasked is not none) == (ran_out and @need is not none)
+  claim if @need is not none { result.status() is not :found | :not_found }
+
+  is_stranded = @need is not none and not ran_out
   Gloss {
     written: @word,
     finding: @finding(period),
     loose_ends: @whole.loose_ends(),
-    unasked: if is_stranded { none } else { @need?.question },
+    unasked: if ran_out { @need?.question } else { none },
     had_failure: is_stranded or @whole.had_failure() or @splitter?.had_failure == true,
   }
 }
@@ -73,22 +82,39 @@ Turn is Ordered
 
 // Returns a gloss for each word. The next request always goes to the likeliest open question.
 pub fn gloss_all(words: [Text], policy: Policy, edit desk: Desk) -> List<Gloss> {
-  claim Http.send.calls.size <= old desk.requests_left - desk.requests_left
+  claim Http.send.calls.size <= old desk.requests_left
+
+  // Each word has a gloss under its own spelling, and a compound's pieces spell just that.
+  claim result.size == words.size
+  claim every at, gloss in result { gloss.written == words[at] }
+  claim every gloss in result {
+    if gloss.finding is :compound(pieces) { compound.letters_of(pieces) == gloss.written.bytes }
+  }
+
+  // Nothing is blamed on the allowance while some of it is left.
+  claim every gloss in result { gloss.unasked is none or desk.requests_left == 0 }
 
   var inquiries = words.map(word => Inquiry { word, whole: Search.of_word(word, policy) })
-  var queue = Heap<Turn>()
+  var queue = Heap<Turn>(), ran_out = Set<Int>()
   for word in 0..words.size {
     queue.push(Turn { cost: 0, round: 0, word }, (a, b) => a < b)
   }
 
   while queue.pop((a, b) => a < b) is some(turn) {
+    invariant Http.send.calls.size <= old desk.requests_left - desk.requests_left
+    invariant ran_out.is_empty() or desk.requests_left == 0
+
     edit inquiry = inquiries[turn.word]
-    if inquiry.need is some(need) and not desk.ask(need.question) { continue }
+    if inquiry.need is some(need) and not desk.ask(need.question) {
+      if not desk.has_given_up_on_both() { ran_out.add(turn.word) }
+      continue
+    }
+
     inquiry.advance(desk.answers, policy)
     if inquiry.need is some(need) {
       queue.push(Turn { ..turn, cost: need.cost, round: turn.round + 1 }, (a, b) => a < b)
     }
   }
 
-  inquiries.map(inquiry => inquiry.gloss(policy.period, desk))
+  List.filled_by(words.size, word => inquiries[word].gloss(policy.period, ran_out.has(word)))
 }

@@ -17,6 +17,9 @@ import ./report
 import ./rules { Cost, Rule }
 import ./search { LetterCount, Policy }
 
+// Every request goes through the desk, which counts it.
+claim never uses web.Http except [Desk.ask]
+
 // Prints a line-by-line glossary of an old German letter, from the dictionaries at HISTORICAL_URL
 // and MODERN_URL.
 data Options {

@@ -84,6 +84,10 @@ pub fn Search.loose_ends(self) -> List<Text> {
 
 // Returns the meanings that have been found so far, best first.
 pub fn Search.readings(self, period: Period) -> List<Reading> {
+  claim every low in 0..result.size {
+    every high in 0..low { result[low].is_guess() or not result[high].is_guess() }
+  }
+
   ranking.rank(best_routes(@lookups.flat_map(lookup => lookup.readings)), period)
 }
 
