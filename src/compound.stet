@@ -15,8 +15,8 @@ pub spec fn letters_of(pieces: [Piece]) -> [u8] { pieces.flat_map(piece => piece
 // the cuts, and `cost` adds the least that the piece's own form can cost.
 type Candidate { start: Int, end: Int, base_cost: Int, cost: Int }
 
-// A piece that has a meaning. `start` is a byte offset.
-type Found { start: Int, readings: List<Reading> }
+// A piece that has a meaning. `start` is a byte offset, and `cost` is its candidate's.
+type Found { start: Int, cost: Int, readings: List<Reading> }
 
 pub type Splitter {
   pub readonly word: Text,
@@ -86,7 +86,7 @@ pub fn Splitter.advance(edit self, answers: Map<Question, Answer>, policy: Polic
 
     // A piece counts from its first meaning on, in case the allowance ends before its search does.
     if search.has_meaning() {
-      @reached[end] = Found { start, readings: search.readings(policy.period) }
+      @reached[end] = Found { start, cost, readings: search.readings(policy.period) }
     }
 
     if need is some(next) {
@@ -99,6 +99,9 @@ pub fn Splitter.advance(edit self, answers: Map<Question, Answer>, policy: Polic
     if is_last { @queue.clear() } else { @propose_from(candidate.end, cost, policy) }
   }
 }
+
+// Returns the least that a split can still cost, or none if they're all ruled out.
+pub fn Splitter.least_cost(self) -> Int? { @reached.get(@word.size)?.cost else @queue.peek()?.cost }
 
 // Returns the split, if one has been found.
 pub fn Splitter.pieces(self) -> List<Piece>? {

@@ -44,6 +44,19 @@ test "the translator can allow shorter pieces" {
   expect nouns().run("Eigelb", policy).glosses[0].split() == "Ei=Ei gelb=Gelb"
 }
 
+test "a likely split doesn't wait for the whole word's unlikely forms" {
+  policy = policy_of("spelling th t 1\nspelling s ß 9\nspelling l ll 9\nspelling ü i 9")
+  gloss = nouns().run("Hausthürschlüssel", policy, 100).glosses[0]  // It has over 500 forms.
+  expect gloss.status() == :found and gloss.split() == "Haus=Haus thür=Tür schlüssel=Schlüssel"
+}
+
+test "a guess at the whole word wins unless a split is cheaper" {
+  shelf = Shelf { modern: ["Rat", "Rath", "Haus", "Rathaus"].map(word => entry(word, "a meaning")) }
+  expect shelf.run("Rathhaus", policy_of("spelling th t 3")).glosses[0].finding is :meanings(_)
+  expect shelf.run("Rathhaus", policy_of("spelling th t 4")).glosses[0].split()
+    == "Rath=Rath haus=Haus"
+}
+
 test "a split reuses the answers for other words" {
   run = nouns().run("Haus Thür Hausthür", old_spelling())
   expect run.glosses[2].split() == "Haus=Haus thür=Tür"

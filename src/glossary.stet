@@ -35,25 +35,45 @@ pub fn Gloss.status(self) -> Status {
   if @unasked is not none { :skipped } else if @had_failure { :unanswered } else { :not_found }
 }
 
-// All the work on one word. It's only split once every form of the whole word has failed.
-type Inquiry { word: Text, whole: Search, splitter: Splitter? = none, need: Need? = none }
+// All the work on one word. Its whole forms compete with its splits, and whichever could still turn
+// out cheaper goes on. Otherwise a long compound's many forms would use up the allowance first.
+type Inquiry {
+  word: Text,
+  whole: Search,
+  splitter: Splitter? = none,
+  is_split_likelier: Bool = false,
+  need: Need? = none,
+}
   claim if @splitter is some(splitter) { splitter.word == @word }
 
 fn Inquiry.advance(edit self, answers: Map<Question, Answer>, policy: Policy) {
   claim @word == old @word
 
-  if @splitter is none {
-    @need = @whole.advance(answers, policy)
-    if @need is none and not @whole.has_meaning() { @splitter = Splitter(@word, policy) }
+  @need = @whole.advance(answers, policy)
+  @is_split_likelier = false
+  if not @beats_whole_word(policy.split_cost) { return }
+
+  var splitter = @splitter.take() else Splitter(@word, policy)
+  split_need = splitter.advance(answers, policy)
+  if splitter.least_cost() is some(cost) and @beats_whole_word(cost) {
+    @is_split_likelier = true
+    @need = split_need
   }
 
-  if edit @splitter is some(splitter) { @need = splitter.advance(answers, policy) }
+  @splitter = splitter
+}
+
+// The whole word wins a tie.
+fn Inquiry.beats_whole_word(self, cost: Int) -> Bool {
+  cost < @whole.least_cost() or @whole.is_ruled_out()
 }
 
 fn Inquiry.finding(self, period: Period) -> Finding {
-  if @whole.has_meaning() { return :meanings(@whole.readings(period)) }
-  if @splitter is some(splitter) and splitter.pieces() is some(pieces) { return :compound(pieces) }
-  :nothing
+  if @is_split_likelier and @splitter is some(splitter) {
+    return if splitter.pieces() is some(pieces) { :compound(pieces) } else { :nothing }
+  }
+
+  if @whole.has_meaning() { :meanings(@whole.readings(period)) } else { :nothing }
 }
 
 // A question is only left open if the allowance ran out, or else both dictionaries were given up

@@ -101,11 +101,12 @@ test "with enough requests, a word is found just when the model finds it, and as
   run = shelf_of(drafts).run(words.map(word => word.text()).join(" "), policy())
   for at, gloss in run.glosses {
     word = words[at].text()
-    expected = cost_in_one_piece(word, true, drafts) else cost_in_any_pieces(word, drafts)
+    expected = cost_in_any_pieces(word, drafts)
     expect gloss.cost() == expected
     expect gloss.status() == if expected is none { :not_found } else { :found }
     if gloss.finding is :compound(pieces) {
       expect pieces.map(piece => piece.written).join("") == word
+      expect cost_in_one_piece(word, true, drafts) != expected
     }
   }
 }

@@ -10,7 +10,7 @@ import ./rules { Cost, Kind, Rule }
 
 pub type LetterCount = Size where it >= 1
 
-pub const default_split_cost = 2
+pub const default_split_cost = 3
 pub const default_min_piece = 3
 
 // What the translator chose. The options in main.stet explain each field.
@@ -29,6 +29,7 @@ pub type Search {
   lookups: List<Lookup> = [],
   // The cost of the first form that had a meaning which the writer could have meant.
   settled_at: Int? = none,
+  is_out_of_forms: Bool = false,
 }
 
 pub fn Search.of_word(word: Str, policy: Policy) -> Search {
@@ -54,14 +55,20 @@ pub fn Search.advance(edit self, answers: Map<Question, Answer>, policy: Policy)
       }
     }
 
+    form = @forms.next() else {
+      @is_out_of_forms = true
+      return none
+    }
+
     // Forms that are just as likely are still tried, so that the order of the rules can't decide.
-    form = try @forms.next()
     if @settled_at is some(cost) and form.cost > cost { return none }
     if letter.letter_offsets(form.text).size >= @min_letters { @lookups.push(Lookup(form)) }
   }
 }
 
 pub fn Search.has_meaning(self) -> Bool { @lookups.any(lookup => not lookup.readings.is_empty()) }
+
+pub fn Search.is_ruled_out(self) -> Bool { @is_out_of_forms and not @has_meaning() }
 
 // Returns the cost of the first form that had a meaning, or else of the latest that was tried.
 pub fn Search.least_cost(self) -> Int {
