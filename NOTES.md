@@ -17,4 +17,30 @@
 5. No more requests are sent than I allowed, and an answer is never paid for twice.
 6. Requests go to the likeliest forms first, and no guess is sent until every word has been looked
    up as it's written.
-7. Among meanings that were reached in the same way, those dated to my letter's period come first.
+7. Among exact entries, and among guesses, meanings dated to my letter's period come first.
+
+## Other rules
+- A word is a run of letters, with any apostrophe or soft hyphen inside it. Anything else ends it,
+  including an editor's brackets and a hyphen within a line.
+- A word that's broken at a line's end by -, =, ¬ or ⸗ is glossed whole under its first line, with
+  its mark, unless the next line begins with "und", "oder" or "u.".
+- Capitals, the long s and the way that an accent was typed don't stop an entry from being exact.
+  Any other difference, such as ß for ss or uͤ for ü, takes a rule.
+- An entry whose headword isn't the form that was asked about is ignored.
+- Guessing stops at the first form with a meaning that's undated or of the period, once the other
+  forms of the same cost have been tried.
+- A meaning is of the period if they share a year. Undated meanings rank next, and then the rest,
+  nearest first. Ties go to the lower cost, and then to the fewer cross-references.
+- A meaning that an exact entry refers to ranks as exact.
+- A form's own cross-references are always followed, and further ones only from entries that have
+  no meaning. Each step waits its turn as if it cost 1 more. If none reaches a meaning, the glossary
+  names them, and the search goes on.
+- A word is shown as a compound only if that's cheaper than every whole form with a meaning. Only
+  one split is shown: the first found of the cheapest. `--max-cost` applies to each piece by itself.
+- Blank lines are left out but counted. A spelling that was glossed before points back to that line.
+- A request has 10 s. If it gets no reply, or a 408, 429 or 5xx, it's sent once more, after 1 s or
+  the Retry-After. Every attempt comes out of the allowance, even one that couldn't connect.
+- A dictionary is given up on after three failed questions in a row, or if it asks for a pause of
+  over a minute. The run goes on with the other.
+- A word that met both a failure and the allowance's end is listed as skipped, and its gloss gives
+  both reasons.
