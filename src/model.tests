@@ -1,6 +1,8 @@
 // Compares whole searches with a slow model, in a language so small that its words often overlap.
 import ./dictionary { Entry, Sense }
 import ./glossary { Gloss }
+import ./period { Year }
+import ./ranking { Reading }
 import ./search { Policy }
 import ./shelf { Shelf, policy_of }
 
@@ -8,46 +10,49 @@ table Syllable | text: Str {
   ta           | "ta"
   tha          | "tha"
   tas          | "tas"
+  thas         | "thas"
   tae          | "tae"
   ue           | "üe"
   tata         | "tata"
 }
 
+// When a meaning was in use. For a letter of 1794, these are in order, best first.
+table Dating | from: Year? | to: Year? | ends_guessing: Bool {
+  current    | 1700        | 1794      | true
+  undated    | none        | none      | true
+  later      | 1795        | none      | false
+  earlier    | 1400        | 1500      | false
+}
+
 type Word { first: Syllable, second: Syllable?, third: Syllable? }
-type Draft { headword: Syllable, is_modern: Bool, is_bare: Bool, see: Syllable? }
+
+// An entry without a dating has no meaning. The others' meanings are their positions in the list.
+type Draft { headword: Syllable, is_modern: Bool, dating: Dating?, see: Syllable? }
 
 fn Word.text(self) -> Text { "{@first.text}{@second?.text else ""}{@third?.text else ""}" }
 
-fn Draft.entry(self) -> Entry {
-  Entry {
-    headword: @headword.text,
-    senses: if @is_bare { [] } else { [Sense { meaning: "a meaning" }] },
-    see: if @see is some(target) { [target.text] } else { [] },
-  }
-}
-
 fn shelf_of(drafts: [Draft]) -> Shelf {
-  Shelf {
-    historical: drafts.filter(draft => not draft.is_modern).map(draft => draft.entry()),
-    modern: drafts.filter(draft => draft.is_modern).map(draft => draft.entry()),
+  var shelf = Shelf {}
+  for at, draft in drafts {
+    var entry = Entry { headword: draft.headword.text }
+    if draft.see is some(target) { entry.see.push(target.text) }
+    if draft.dating is some(dating) {
+      entry.senses.push(Sense { meaning: "{at}", from: dating.from, to: dating.to })
+    }
+
+    if draft.is_modern { shelf.modern.push(entry) } else { shelf.historical.push(entry) }
   }
+
+  shelf
 }
 
 // The model has these rules and numbers built in.
 fn policy() -> Policy {
-  Policy { ..policy_of("spelling th t 1\nending e - 3\nlink s - 5"), split_cost: 2, min_piece: 2 }
+  rules_text = "spelling th t 1\nending s - 1\nending e - 3\nlink s - 5"
+  Policy { ..policy_of(rules_text), split_cost: 2, min_piece: 2 }
 }
 
-fn leads_to_meaning(form: Str, drafts: [Draft]) -> Bool {
-  var reached = Set.of(["{form}"])
-  for _ in Syllable.all {
-    for draft in drafts {
-      if reached.has(draft.headword.text) and draft.see is some(target) { reached.add(target.text) }
-    }
-  }
-
-  drafts.any(draft => reached.has(draft.headword.text) and not draft.is_bare)
-}
+// ## The model
 
 fn respellings(word: Str) -> List<(Text, Int)> {
   (front, some(back)) = word.cut_text("th") else return [(word, 0)]
@@ -60,17 +65,69 @@ fn respellings(word: Str) -> List<(Text, Int)> {
   ways
 }
 
-fn cost_in_one_piece(text: Str, is_last: Bool, drafts: [Draft]) -> Int? {
-  (suffix, extra) = if is_last { ("e", 3) } else { ("s", 5) }
-  var costs = List<Int>()
-  for (form, cost) in respellings(text) {
-    if leads_to_meaning(form, drafts) { costs.push(cost) }
-    if form.strip_suffix(suffix) is some(stem) and leads_to_meaning(stem, drafts) {
-      costs.push(cost + extra)
+fn forms_of(text: Str, is_last: Bool) -> List<(Text, Int)> {
+  suffixes: List<(Text, Int)> = if is_last { [("s", 1), ("e", 3)] } else { [("s", 5)] }
+  var forms = respellings(text)
+  for (form, cost) in copy forms {
+    for (suffix, extra) in suffixes {
+      if form.strip_suffix(suffix) is some(stem) { forms.push((stem, cost + extra)) }
     }
   }
 
-  costs.min()
+  forms
+}
+
+// Returns each headword that a form leads to, with the fewest references that it takes.
+fn reach(form: Str, drafts: [Draft]) -> Map<Text, Int> {
+  var steps = Map.of_pairs([("{form}", 0)])
+  for count in 0..Syllable.all.size {
+    for draft in drafts {
+      is_followed = steps.get(draft.headword.text) == count and (count == 0 or draft.dating is none)
+      if is_followed and draft.see is some(target) and not steps.has(target.text) {
+        steps[target.text] = count + 1
+      }
+    }
+  }
+
+  steps
+}
+
+// A way to a meaning, which is that of the draft at `draft`.
+type Way { draft: Int, dating: Dating, cost: Int, references: Int }
+
+fn Way.rank(self) -> (Bool, Int, Int, Int) { (@cost > 0, Int(@dating), @cost, @references) }
+
+fn all_ways(text: Str, is_last: Bool, drafts: [Draft]) -> List<Way> {
+  var ways = List<Way>()
+  for (form, cost) in forms_of(text, is_last) {
+    steps = reach(form, drafts)
+    for at, draft in drafts {
+      if draft.dating is some(dating) and steps.get(draft.headword.text) is some(references) {
+        ways.push(Way { draft: at, dating, cost, references })
+      }
+    }
+  }
+
+  ways
+}
+
+// Returns the best way to each meaning that's reached before guessing stops.
+fn ways_to_show(text: Str, is_last: Bool, drafts: [Draft]) -> List<Way> {
+  var ways = all_ways(text, is_last, drafts)
+  if ways.filter(way => way.dating.ends_guessing).map(way => way.cost).min() is some(limit) {
+    ways.retain(way => way.cost <= limit)
+  }
+
+  var best = List<Way>()
+  for way in ways.sorted_by(each => each.rank()) {
+    if not best.any(each => each.draft == way.draft) { best.push(way) }
+  }
+
+  best
+}
+
+fn cost_in_one_piece(text: Str, is_last: Bool, drafts: [Draft]) -> Int? {
+  all_ways(text, is_last, drafts).map(way => way.cost).min()
 }
 
 fn cost_in_any_pieces(text: Str, drafts: [Draft]) -> Int? {
@@ -86,33 +143,91 @@ fn cost_in_any_pieces(text: Str, drafts: [Draft]) -> Int? {
   costs.min()
 }
 
+// ## Comparing a search with it
+
+fn least_cost(readings: [Reading]) -> Int {
+  readings.map(reading => reading.form.cost).min() else panic("a finding has no meaning")
+}
+
 fn Gloss.cost(self) -> Int? {
   match @finding {
-    :meanings(readings) => readings[0].form.cost
-    :compound(pieces) => pieces.sum(piece => piece.readings[0].form.cost) + 2 * (pieces.size - 1)
+    :meanings(readings) => least_cost(readings)
+    :compound(pieces) => pieces.sum(piece => least_cost(piece.readings)) + 2 * (pieces.size - 1)
     :nothing => none
   }
 }
 
-test "with enough requests, a word is found just when the model finds it, and as cheaply" (
-  drafts: [Draft; 6],
-  words: [Word; 3],
-) {
-  run = shelf_of(drafts).run(words.map(word => word.text()).join(" "), policy())
-  for at, gloss in run.glosses {
-    word = words[at].text()
-    expected = cost_in_any_pieces(word, drafts)
-    expect gloss.cost() == expected
-    expect gloss.status() == if expected is none { :not_found } else { :found }
-    if gloss.finding is :compound(pieces) {
-      expect pieces.map(piece => piece.written).join("") == word
-      expect cost_in_one_piece(word, true, drafts) != expected
+// Returns the way that a reading says it was reached, after checking that it's a real one.
+fn way_of(reading: Reading, text: Str, is_last: Bool, drafts: [Draft]) -> Way {
+  at = reading.sense.meaning.to_int() else panic("a meaning was made up")
+  draft = drafts[at]
+  expect reading.headword == draft.headword.text
+  expect (reading.dictionary == :modern) == draft.is_modern
+  expect reading.is_guess() == (reading.form.text != text)
+  expect forms_of(text, is_last).has((reading.form.text, reading.form.cost))
+
+  var headword = reading.form.text
+  for target in reading.references {
+    expect drafts.any(each => each.headword.text == headword and each.see?.text == target)
+    headword = target
+  }
+
+  expect headword == reading.headword
+  dating = draft.dating else panic("a meaning was made up")
+  Way { draft: at, dating, cost: reading.form.cost, references: reading.references.size }
+}
+
+fn expect_meanings(readings: [Reading], text: Str, is_last: Bool, drafts: [Draft]) {
+  shown = readings.map(reading => way_of(reading, text, is_last, drafts))
+  expected = ways_to_show(text, is_last, drafts)
+
+  // Meanings that tie may come in either order.
+  expect shown.sorted_by(way => way.draft) == expected.sorted_by(way => way.draft)
+  expect shown.map(way => way.rank()) == expected.map(way => way.rank())
+}
+
+fn expect_gloss(gloss: Gloss, word: Str, drafts: [Draft]) {
+  expected = cost_in_any_pieces(word, drafts)
+  expect gloss.cost() == expected
+  expect gloss.status() == if expected is none { :not_found } else { :found }
+  if gloss.finding is :meanings(readings) { expect_meanings(readings, word, true, drafts) }
+  if gloss.finding is :compound(pieces) {
+    expect pieces.map(piece => piece.written).join("") == word
+    expect cost_in_one_piece(word, true, drafts) != expected
+    for at, piece in pieces {
+      expect_meanings(piece.readings, piece.written, at == pieces.size - 1, drafts)
     }
   }
 }
 
+test "with enough requests, a word has just the model's meanings, as cheaply and in its order" (
+  drafts: [Draft; 8],
+  words: [Word; 3],
+) {
+  run = shelf_of(drafts).run(words.map(word => word.text()).join(" "), policy())
+  for at, gloss in run.glosses { expect_gloss(gloss, words[at].text(), drafts) }
+}
+
+// Returns a shelf for each way to date these headwords' entries, or to leave them without meanings.
+fn all_datings(headwords: [Syllable]) -> List<List<Draft>> {
+  headword = headwords.first() else return [[]]
+  choices: List<Dating?> = [none, :current, :undated, :later, :earlier]
+  all_datings(headwords[1..]).flat_map(
+    rest => choices.map(dating => rest + [Draft { headword, is_modern: true, dating, see: none }])
+  )
+}
+
+// Drawn shelves seldom have a meaning for each form of one word, or for two forms that tie.
+test "guessing stops where the model's does, however a word's forms are dated" {
+  word = each("thas", "thasüe", "üethas")
+  for dated in all_datings([:thas, :tas, :tha, :ta]) {
+    drafts = dated + [Draft { headword: :ue, is_modern: false, dating: :undated, see: none }]
+    expect_gloss(shelf_of(drafts).run(word, policy()).glosses[0], word, drafts)
+  }
+}
+
 test "a smaller allowance only cuts the search short, and never changes a verdict" (
-  drafts: [Draft; 6],
+  drafts: [Draft; 8],
   words: [Word; 3],
   cut: u8,
 ) {
@@ -134,7 +249,7 @@ test "a smaller allowance only cuts the search short, and never changes a verdic
 }
 
 test "a failed request never turns a word into one that's not found" (
-  drafts: [Draft; 6],
+  drafts: [Draft; 8],
   word: Word,
   choice: u8,
 ) {
