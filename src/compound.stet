@@ -3,6 +3,7 @@
 import ./dictionary { Answer, Question }
 import ./letter
 import ./lookup { Need }
+import ./period { Period }
 import ./ranking { Reading }
 import ./search { Policy, Search }
 
@@ -16,7 +17,7 @@ pub spec fn letters_of(pieces: [Piece]) -> [u8] { pieces.flat_map(piece => piece
 type Candidate { start: Int, end: Int, base_cost: Int, cost: Int }
 
 // A piece that has a meaning. `start` is a byte offset, and `cost` is its candidate's.
-type Found { start: Int, cost: Int, readings: List<Reading> }
+type Found { start: Int, cost: Int, search: Search }
 
 pub type Splitter {
   pub readonly word: Text,
@@ -64,10 +65,10 @@ fn Splitter.propose_from(edit self, start: Int, cost: Int, policy: Policy) {
   }
 }
 
-// Returns none once it has a split, or has ruled them all out.
+// Returns none once it has finished with a split, or has ruled them all out.
 pub fn Splitter.advance(edit self, answers: Map<Question, Answer>, policy: Policy) -> Need? {
   loop {
-    candidate = try @dequeue()
+    candidate = @dequeue() else return @improve_pieces(answers, policy)
     span = (candidate.start, candidate.end)
     (start, end) = (@offsets[candidate.start], @offsets[candidate.end])
     is_last = end == @word.size
@@ -85,11 +86,9 @@ pub fn Splitter.advance(edit self, answers: Map<Question, Answer>, policy: Polic
     }
 
     // A piece counts from its first meaning on, in case the allowance ends before its search does.
-    if search.has_meaning() {
-      @reached[end] = Found { start, cost, readings: search.readings(policy.period) }
-    }
+    if search.has_meaning() { @reached[end] = Found { start, cost, search } }
 
-    if need is some(next) {
+    if need is some(next) and not search.is_past_first_meaning() {
       @searches[span] = search
       @enqueue(candidate)
       return Need { ..next, cost: candidate.base_cost + next.cost }
@@ -100,11 +99,29 @@ pub fn Splitter.advance(edit self, answers: Map<Question, Answer>, policy: Polic
   }
 }
 
+// Guessing goes on for a piece whose meanings are all from another time, but only once its split is
+// found. Any sooner, those unlikely guesses would hold up the likelier questions about the word.
+fn Splitter.improve_pieces(edit self, answers: Map<Question, Answer>, policy: Policy) -> Need? {
+  split_cost = try @reached.get(@word.size)?.cost
+  var needs = List<Need>(), end = @word.size
+  while end > 0 {
+    edit found = @reached.get(end) else panic("a split has no gaps")
+    if found.search.advance(answers, policy) is some(need) {
+      needs.push(Need { ..need, cost: split_cost - found.search.least_cost() + need.cost })
+    }
+
+    if found.search.had_failure() { @had_failure = true }
+    end = found.start
+  }
+
+  needs.min_by(need => need.cost)
+}
+
 // Returns the least that a split can still cost, or none if they're all ruled out.
 pub fn Splitter.least_cost(self) -> Int? { @reached.get(@word.size)?.cost else @queue.peek()?.cost }
 
 // Returns the split, if one has been found.
-pub fn Splitter.pieces(self) -> List<Piece>? {
+pub fn Splitter.pieces(self, period: Period) -> List<Piece>? {
   claim if result is some(pieces) { letters_of(pieces) == @word.bytes }
 
   var pieces = List<Piece>(), end = @word.size
@@ -112,7 +129,8 @@ pub fn Splitter.pieces(self) -> List<Piece>? {
     invariant 0 <= end <= @word.size and letters_of(pieces) == @word.bytes[end..]
 
     found = try @reached.get(end)
-    pieces.insert(0, Piece { written: @word[found.start..end], readings: found.readings })
+    readings = found.search.readings(period)
+    pieces.insert(0, Piece { written: @word[found.start..end], readings })
     end = found.start
   }
 

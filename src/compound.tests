@@ -75,3 +75,51 @@ test "a word isn't called not found if a question about a piece failed" {
   run = nouns().run("Hausthür", old_spelling(), refused: ["modern haus"])
   expect run.glosses[0].status() == :unanswered
 }
+
+// ## Pieces whose meanings are from another time
+
+fn with_obsolete_piece() -> Shelf {
+  Shelf {
+    historical: [entry("Rath", "provisions", to: 1500)],
+    modern: [entry("Rat", "council"), entry("Haus", "house"), entry("Rathschluss", "decree")],
+  }
+}
+
+test "a piece's unlikely guesses wait until the rest of its split is found" {
+  run = with_obsolete_piece().run("Rathhaus", policy_of("spelling th t 9"))
+  expect run.asked == [
+    "historical rathhaus",
+    "modern rathhaus",
+    "historical rath",
+    "modern rath",
+    "historical haus",
+    "modern haus",
+    "modern rat",
+    "historical rat",
+  ]
+  expect run.glosses[0].finding is :compound([rath, _])
+    and rath.readings.map(reading => reading.sense.meaning) == ["provisions", "council"]
+}
+
+test "a piece's unlikely guesses don't hold up a likelier guess at the whole word" {
+  policy = policy_of("spelling ß ss 4\nspelling a aa 9")
+  run = with_obsolete_piece().run("Rathschluß", policy)
+  expect run.glosses[0].finding is :meanings([reading]) and reading.sense.meaning == "decree"
+  expect not run.asked.has("modern raath")
+}
+
+test "a compound is unfinished until the guesses at its pieces have been answered" {
+  policy = policy_of("spelling th t 9")
+  cut_short = with_obsolete_piece().run("Rathhaus", policy, each(6, 7))
+  refused = with_obsolete_piece().run("Rathhaus", policy, refused: ["historical rat"])
+  for gloss in cut_short.glosses + refused.glosses {
+    expect gloss.status() == :unfinished and gloss.split() == "Rath=Rath haus=Haus"
+  }
+}
+
+test "the guesses at several pieces go likeliest first, and in turn with other words' guesses" {
+  shelf = Shelf { historical: ["Rath", "Haus"].map(word => entry(word, "obsolete", to: 1500)) }
+  policy = policy_of("spelling th t 5\nspelling s ß 7\nspelling y i 9")
+  guesses = shelf.run("Rathhaus bey", policy).asked.filter(each => each.starts_with("modern"))
+  expect guesses.last_items(3) == ["modern rat", "modern bei", "modern hauß"]
+}

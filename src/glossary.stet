@@ -70,7 +70,7 @@ fn Inquiry.beats_whole_word(self, cost: Int) -> Bool {
 
 fn Inquiry.finding(self, period: Period) -> Finding {
   if @is_split_likelier and @splitter is some(splitter) {
-    return if splitter.pieces() is some(pieces) { :compound(pieces) } else { :nothing }
+    return if splitter.pieces(period) is some(pieces) { :compound(pieces) } else { :nothing }
   }
 
   if @whole.has_meaning() { :meanings(@whole.readings(period)) } else { :nothing }

@@ -143,6 +143,23 @@ fn cost_in_any_pieces(text: Str, drafts: [Draft]) -> Int? {
   costs.min()
 }
 
+// Notes the least that each form could cost, as a form of `text` or of one of its pieces. `spent`
+// is for the pieces before it.
+fn note_prices(text: Str, spent: Int, drafts: [Draft], edit prices: Map<Text, Int>) {
+  for count in 1..=text.char_count() {
+    piece = text.first_chars(count)
+    is_last = piece == text
+    base = if is_last { spent } else { spent + 2 }
+    for (form, cost) in forms_of(piece, is_last) {
+      prices[form] = min(base + cost, prices.get(form) else base + cost)
+    }
+
+    if not is_last and cost_in_one_piece(piece, false, drafts) is some(cost) {
+      note_prices(text[piece.size..], base + cost, drafts, edit prices)
+    }
+  }
+}
+
 // ## Comparing a search with it
 
 fn least_cost(readings: [Reading]) -> Int {
@@ -223,6 +240,28 @@ test "guessing stops where the model's does, however a word's forms are dated" {
   for dated in all_datings([:thas, :tas, :tha, :ta]) {
     drafts = dated + [Draft { headword: :ue, is_modern: false, dating: :undated, see: none }]
     expect_gloss(shelf_of(drafts).run(word, policy()).glosses[0], word, drafts)
+  }
+}
+
+// References are left out, since a form's are all followed before its word's next guess is made.
+test "no request goes to an unlikely form while a word's likelier meaning is still missing" (
+  drawn: [Draft; 8],
+  words: [Word; 2],
+) {
+  drafts = drawn.map(draft => Draft { ..draft, see: none })
+  spellings = words.map(word => word.text())
+  var prices = Map<Text, Int>(), highest = 0
+  for word in spellings { note_prices(word, 0, drafts, edit prices) }
+
+  for sent, request in shelf_of(drafts).run(spellings.join(" "), policy()).asked {
+    price = prices.get(request.cut(' ').1 else "") else panic("no rule makes \"{request}\"")
+    if price <= highest { continue }
+    highest = price
+    for gloss in shelf_of(drafts).run(spellings.join(" "), policy(), sent).glosses {
+      if cost_in_any_pieces(gloss.written, drafts) is some(cost) and cost < price {
+        expect gloss.cost() == cost
+      }
+    }
   }
 }
 

@@ -81,6 +81,11 @@ pub fn Search.least_cost(self) -> Int {
   cost
 }
 
+// Whether it has a meaning, and has gone on to less likely forms in the hope of a better date.
+pub fn Search.is_past_first_meaning(self) -> Bool {
+  @lookups.last() is some(lookup) and lookup.form.cost > @least_cost()
+}
+
 pub fn Search.had_failure(self) -> Bool { @lookups.any(lookup => lookup.had_failure) }
 
 // Returns the headwords that entries referred to, where that hasn't led to any meaning.
