@@ -23,7 +23,8 @@
 - A word is a run of letters, with any apostrophe or soft hyphen inside it. Anything else ends it,
   including an editor's brackets and a hyphen within a line.
 - A word that's broken at a line's end by -, =, ¬ or ⸗ is glossed whole under its first line, with
-  its mark, unless the next line begins with "und", "oder" or "u.".
+  its mark. The next line has to begin with the rest of it, which may repeat the mark, and can't be
+  the word "und", "oder" or "u" (as in "u.").
 - Capitals, the long s and the way that an accent was typed don't stop an entry from being exact.
   Any other difference, such as ß for ss or uͤ for ü, takes a rule.
 - An entry whose headword isn't the form that was asked about is ignored.
