@@ -13,6 +13,9 @@ shared type Dictionaries {
   // These are sent first, whatever is asked.
   mishaps: Deque<FakeResponse> = Deque(),
   request_times: List<Moment> = [],
+  // These are written as in "modern tür". The one that's refused gets a 403.
+  asked: List<Text> = [],
+  refused: Text = "",
 }
 
 Dictionaries is Peers {
@@ -22,11 +25,15 @@ Dictionaries is Peers {
     if @mishaps.pop_front() is some(response) { return response }
     dictionary = Dictionary.from_name(request.peer) else panic("unknown peer")
     form = request.query.get("word") else return FakeResponse { status: 400 }
+    @asked.push("{dictionary.name} {form}")
+    if @refused == "{dictionary.name} {form}" { return FakeResponse { status: 403 } }
     FakeResponse { body: @shelf.reply(dictionary, form) }
   }
 }
 
 fn Dictionaries.fail_next(edit self, response: FakeResponse) { @mishaps.push_back(response) }
+
+fn Dictionaries.refuse(edit self, question: Str) { @refused = question }
 
 fn dictionaries() -> Dictionaries {
   historical = [entry("Base", "aunt", 800, 1850), entry("Gift", "present", to: 1800)]
@@ -239,5 +246,75 @@ test "whatever fails, the allowance holds and no known word is called not found"
     if run.exit_code == 0 {
       expect run.stdout.contains("1. present") and run.stdout.count("1. door") == 2
     }
+  })
+}
+
+// ## Drawn letters
+
+// `forms` are all that a word's search has to look up. None of the words is long enough to split.
+table Word | written: Str | typed: Str | forms: Str            | is_known: Bool {
+  gift     | "GIFT"       | "GIFT"     | "gift"                | true
+  base     | "Ba=ſe"      | "Ba=\n=ſe" | "base"                | true
+  thuer    | "Thür"       | "Thür"     | "thür tür"            | true
+  fritz    | "Fritz"      | "Fritz"    | "fritz"               | false
+  oheim    | "Oheim"      | "Oheim"    | "oheim ohm"           | false
+  thale    | "Tha¬le"     | "Tha¬\nle" | "thale tale thal tal" | false
+}
+
+type DrawnLines = List<[Word; 2]> where it.size <= 4
+type Allowance = Size where it <= 24
+
+fn Word.questions(self) -> List<Text> {
+  @forms.words().list().flat_map(form => ["historical {form}", "modern {form}"])
+}
+
+// Returns the words under one of the headings at the glossary's end.
+fn listed(output: Str, heading: Str) -> Set<Text> {
+  rest = output.cut_text("\n{heading}:\n").1 else return Set()
+  Set.of(rest.cut_text("\n\n").0.lines().map(row => "{row.trim().cut(' ').0}"))
+}
+
+test "the lists at the end agree with what the dictionaries were really asked" (
+  drawn: DrawnLines,
+  allowance: Allowance,
+  unlucky: Word?,
+) {
+  text = drawn.map(([a, b]) => " {a.typed}, {b.typed}!\n").join("")
+  words = Set.of(drawn.flat_map(([a, b]) => [a, b])).keys()
+  with_tool(() => {
+    if unlucky is some(word) { Peers.refuse(word.questions().last() else "") }
+    run = run_on(text, "--allowance {allowance}")
+    asked = copy Peers.asked
+    expect asked.size <= allowance and Set.of(asked).size == asked.size
+
+    rows = run.stdout.lines().filter(row => row.starts_with("Line "))
+    expect rows.map(row => row.cut_text(": ").1 else "") == text.lines()
+
+    var open = Map<Text, Set<Text>>(), exit_code = 0
+    for word in words {
+      is_cut_short = word.questions().any(question => not asked.has(question))
+      had_failure = word == unlucky and asked.has(Peers.refused)
+      exit_code = max(exit_code, if had_failure { 3 } else if is_cut_short { 1 } else { 0 })
+      has_meaning = run.stdout.contains("\n  {word.written}\n    1. ")
+        or run.stdout.contains("\n  {word.written}: unfinished, ")
+      expect word.is_known or not has_meaning
+      if word.is_known and not is_cut_short and not had_failure {
+        expect has_meaning
+        continue
+      }
+
+      heading = match (has_meaning, is_cut_short, had_failure) {
+        (true, _, _) => "Found, but the search is unfinished"
+        (_, true, _) => "Skipped because the allowance ran out"
+        (_, _, true) => "Unanswered because a dictionary failed"
+        else => "Not found"
+      }
+
+      open.get_or_insert(heading, Set()).add(word.written)
+    }
+
+    expect run.exit_code == exit_code
+    expect run.stdout.count(" (line ") == open.values().sum(each => each.size)
+    for heading, expected in open { expect listed(run.stdout, heading) == expected }
   })
 }
