@@ -23,6 +23,8 @@ pub type Desk {
   // The latest reason for which each dictionary failed to answer.
   pub readonly troubles: Map<Dictionary, Text> = Map(),
 }
+  // An answer is never forgotten or replaced, or it could be paid for again.
+  claim every method { dictionary.keeps(@answers, old @answers) }
 
 pub fn Desk.new(historical: web.Site, modern: web.Site, allowance: Size) -> Desk {
   claim result.requests_left == allowance
@@ -46,6 +48,9 @@ pub fn Desk.ask(edit self, question: Question) -> Bool {
   claim if (old @answers).has(question) { result and Http.send never called }
   claim result or old @requests_left == 0 or @has_given_up_on_both()
   claim result == @answers.has(question)
+
+  // No other question is answered along the way.
+  claim every other, _ in @answers { other == question or (old @answers).has(other) }
 
   if @answers.has(question) { return true }
   if @has_given_up_on_both() { return false }

@@ -18,3 +18,8 @@ pub data Entry is Json { headword: Text, senses: List<Sense> = [], see: List<Tex
 
 // Only an empty list of entries says that the dictionary lacks the form.
 pub type Answer = entries(List<Entry>) | failed
+
+// Every answer of `earlier` is still in `later`, unchanged.
+pub spec fn keeps(later: Map<Question, Answer>, earlier: Map<Question, Answer>) -> Bool {
+  every question, answer in earlier { later.get(question) == answer }
+}

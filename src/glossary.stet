@@ -103,6 +103,7 @@ Turn is Ordered
 // Returns a gloss for each word. The next request always goes to the likeliest open question.
 pub fn gloss_all(words: [Text], policy: Policy, edit desk: Desk) -> List<Gloss> {
   claim Http.send.calls.size <= old desk.requests_left
+  claim dictionary.keeps(desk.answers, old desk.answers)
 
   // Each word has a gloss under its own spelling, and a compound's pieces spell just that.
   claim result.size == words.size
