@@ -123,6 +123,9 @@ pub fn Splitter.least_cost(self) -> Int? { @reached.get(@word.size)?.cost else @
 // Returns the split, if one has been found.
 pub fn Splitter.pieces(self, period: Period) -> List<Piece>? {
   claim if result is some(pieces) { letters_of(pieces) == @word.bytes }
+  claim if result is some(pieces) {
+    every piece in pieces { ranking.is_ranked(piece.readings, period) }
+  }
 
   var pieces = List<Piece>(), end = @word.size
   while end > 0 {

@@ -21,6 +21,15 @@ pub data Gloss {
   had_failure: Bool,
 }
 
+// The meanings of the word, or of each of its pieces, are in order.
+spec fn Gloss.is_ranked(self, period: Period) -> Bool {
+  match @finding {
+    :meanings(readings) => ranking.is_ranked(readings, period)
+    :compound(pieces) => every piece in pieces { ranking.is_ranked(piece.readings, period) }
+    :nothing => true
+  }
+}
+
 // A word that's `unfinished` has a meaning, but a better one may have been missed.
 pub type Status = found | unfinished | not_found | skipped | unanswered
 
@@ -81,6 +90,7 @@ fn Inquiry.finding(self, period: Period) -> Finding {
 fn Inquiry.gloss(self, period: Period, ran_out: Bool) -> Gloss {
   claim result.written == @word
   claim if result.finding is :compound(pieces) { compound.letters_of(pieces) == @word.bytes }
+  claim result.is_ranked(period)
   claim (result.unasked is not none) == (ran_out and @need is not none)
   claim if @need is not none { result.status() is not :found | :not_found }
 
@@ -111,6 +121,9 @@ pub fn gloss_all(words: [Text], policy: Policy, edit desk: Desk) -> List<Gloss> 
   claim every gloss in result {
     if gloss.finding is :compound(pieces) { compound.letters_of(pieces) == gloss.written.bytes }
   }
+
+  // Exact entries are above guesses, and within each of the two, the period's meanings are first.
+  claim every gloss in result { gloss.is_ranked(policy.period) }
 
   // Nothing is blamed on the allowance while some of it is left.
   claim every gloss in result { gloss.unasked is none or desk.requests_left == 0 }

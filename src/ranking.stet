@@ -27,28 +27,30 @@ fn Reading.key(self, period: Period) -> (Int, Int, Int, Int, Int) {
   (if @is_guess() { 1 } else { 0 }, fit, years_away, @form.cost, @references.size)
 }
 
+// 0 for a meaning that shares a year with the period, 1 for an undated one, and 2 for the rest.
+spec fn remoteness(sense: Sense, period: Period) -> Int {
+  if sense.from is none and sense.to is none { return 1 }
+  if max(sense.from else 0, period.first) <= min(sense.to else 9999, period.last) { 0 } else { 2 }
+}
+
+// Nothing that took a rule to reach is above something that took none. Among exact entries, and
+// among guesses, the period's meanings come first, and those that are dated to another time last.
+pub spec fn is_ranked(readings: [Reading], period: Period) -> Bool {
+  every low in 0..readings.size {
+    every high in 0..low { may_precede(readings[high], readings[low], period) }
+  }
+}
+
+spec fn may_precede(high: Reading, low: Reading, period: Period) -> Bool {
+  is_exact = high.form.changes.size == 0
+  if is_exact != (low.form.changes.size == 0) { return is_exact }
+  remoteness(high.sense, period) <= remoteness(low.sense, period)
+}
+
 // Ties stay in the order that they were found in.
 pub fn rank(readings: [Reading], period: Period) -> List<Reading> {
   claim is_permutation(result, readings)
-
-  // Nothing that took a rule to reach is above something that took none.
-  claim every low in 0..result.size {
-    every high in 0..low {
-      if result[low].form.changes.size == 0 { result[high].form.changes.size == 0 }
-    }
-  }
-
-  // Among exact entries, and among guesses, the period's meanings come first, and those that are
-  // dated to another time come last.
-  claim every low in 0..result.size {
-    every high in 0..low {
-      if result[high].is_guess() == result[low].is_guess() {
-        (result[high].fit(period) is :in_period or result[low].fit(period) is not :in_period)
-          and (result[low].fit(period) is :outside(_)
-            or result[high].fit(period) is not :outside(_))
-      }
-    }
-  }
+  claim is_ranked(result, period)
 
   readings.sorted_by(reading => reading.key(period))
 }

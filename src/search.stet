@@ -96,17 +96,48 @@ pub fn Search.loose_ends(self) -> List<Text> {
 
 // Returns the meanings that have been found so far, best first.
 pub fn Search.readings(self, period: Period) -> List<Reading> {
-  claim every low in 0..result.size {
-    every high in 0..low { result[low].is_guess() or not result[high].is_guess() }
+  claim ranking.is_ranked(result, period)
+
+  // No meaning is lost, or shown as less likely than it is.
+  claim every lookup in @lookups {
+    every reading in lookup.readings {
+      any shown in result { stands_for(shown, reading) }
+    }
   }
 
   ranking.rank(best_routes(@lookups.flat_map(lookup => lookup.readings)), period)
 }
 
+spec fn stands_for(kept: Reading, reading: Reading) -> Bool {
+  kept.dictionary == reading.dictionary
+    and kept.headword == reading.headword
+    and kept.sense == reading.sense
+    and kept.form.cost <= reading.form.cost
+}
+
 // References can lead from several forms to the same meaning. This keeps the cheapest way to each.
 fn best_routes(readings: [Reading]) -> List<Reading> {
+  claim every kept in result { readings.has(kept) }
+  claim every reading in readings {
+    any kept in result { stands_for(kept, reading) }
+  }
+
   var best = Map<(Dictionary, Text, Sense), Reading>()
-  for reading in readings.sorted_by(each => (each.form.cost, each.references.size)) {
+  cheapest_first = readings.sorted_by(each => (each.form.cost, each.references.size))
+  for at, reading in cheapest_first {
+    invariant every meaning, kept in best {
+      readings.has(kept)
+        and meaning == (kept.dictionary, kept.headword, kept.sense)
+        and every later in at..cheapest_first.size {
+          kept.form.cost <= cheapest_first[later].form.cost
+        }
+    }
+
+    invariant every done in cheapest_first[..at] {
+      best.get((done.dictionary, done.headword, done.sense)) is some(kept)
+        and stands_for(kept, done)
+    }
+
     meaning = (reading.dictionary, reading.headword, reading.sense)
     if not best.has(meaning) { best[meaning] = reading }
   }
