@@ -24,10 +24,18 @@ pub type Splitter {
   // The byte offset of each letter, and then of the word's end.
   offsets: List<Int>,
   queue: Heap<Candidate> = Heap(),
+  // The unfinished searches, by the byte offsets of their pieces.
   searches: Map<(Int, Int), Search> = Map(),
   // The last piece of the cheapest way to each byte offset that has been reached.
   reached: Map<Int, Found> = Map(),
   pub readonly had_failure: Bool = false,
+}
+  claim every span, search in @searches { is_part(search.written, @word, span.0, span.1) }
+  claim every end, found in @reached { is_part(found.search.written, @word, found.start, end) }
+  claim every method { @word == old @word }
+
+spec fn is_part(part: Text, word: Text, start: Int, end: Int) -> Bool {
+  0 <= start <= end <= word.size and part.bytes == word.bytes[start..end]
 }
 
 pub fn Splitter.new(word: Str, policy: Policy) -> Splitter {
@@ -69,8 +77,8 @@ fn Splitter.propose_from(edit self, start: Int, cost: Int, policy: Policy) {
 pub fn Splitter.advance(edit self, answers: Map<Question, Answer>, policy: Policy) -> Need? {
   loop {
     candidate = @dequeue() else return @improve_pieces(answers, policy)
-    span = (candidate.start, candidate.end)
     (start, end) = (@offsets[candidate.start], @offsets[candidate.end])
+    span = (start, end)
     is_last = end == @word.size
     var search =
       @searches.swap_remove(span) else Search.of_piece(@word[start..end], is_last, policy)
@@ -124,7 +132,10 @@ pub fn Splitter.least_cost(self) -> Int? { @reached.get(@word.size)?.cost else @
 pub fn Splitter.pieces(self, period: Period) -> List<Piece>? {
   claim if result is some(pieces) { letters_of(pieces) == @word.bytes }
   claim if result is some(pieces) {
-    every piece in pieces { ranking.is_ranked(piece.readings, period) }
+    every piece in pieces {
+      ranking.is_ranked(piece.readings, period)
+        and ranking.is_labeled_for(piece.readings, piece.written)
+    }
   }
 
   var pieces = List<Piece>(), end = @word.size

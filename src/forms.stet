@@ -5,6 +5,11 @@ import ./rules { Kind, Rule }
 // `changes` are the rules that made the form, in order, and `cost` is their total.
 pub data Form { text: Text, changes: List<Rule> = [], cost: Int = 0 }
 
+// The form has no changes, and costs nothing, just when it's `key` itself.
+pub spec fn Form.is_labeled_for(self, key: Text) -> Bool {
+  if @text == key { @changes.size == 0 and @cost == 0 } else { @changes.size > 0 and @cost > 0 }
+}
+
 // A form that only spelling rules have made. No letter is respelled twice, which keeps the forms
 // finite, so further rules apply from the offset `untouched` on.
 type Respelling { form: Form, untouched: Int }
@@ -16,34 +21,52 @@ type Proposal { cost: Int, parent: Int, offset: Int, rule: Int }
 Proposal is Ordered
 
 pub type Forms {
+  pub readonly key: Text,
   rules: List<Rule>,
   max_cost: Int?,
-  written: Form?,
+  is_started: Bool = false,
   respellings: List<Respelling> = [],
   proposals: Heap<Proposal> = Heap(),
   least_untouched: Map<Text, Int> = Map(),
-  given: Set<Text> = Set(),
+  // The forms that no guess may repeat.
+  taken: Set<Text>,
 }
+  claim @taken.has(@key)
+  claim every respelling in @respellings { respelling.form.cost >= 0 }
+  claim every proposal in @proposals.items() { proposal.cost > 0 }
+  claim every method { @key == old @key }
 
 // The forms of `key` are itself, and what any spelling rules and then at most one rule of the kind
 // `end` make of it.
 pub fn Forms.new(key: Str, rules: [Rule], end: Kind, max_cost: Int? = none) -> Forms {
+  claim result.key == key
+
   Forms {
+    key,
     rules: rules.filter(
       rule => rule.kind == end or (rule.kind == :spelling and key.contains(rule.from))
     ),
     max_cost,
-    written: Form { text: key },
+    taken: Set.of([key]),
   }
 }
 
 pub Forms is Iterator {
   // Each form comes once, by the cheapest way to make it.
   fn next(edit self) -> Form? {
+    claim if result is some(form) { form.is_labeled_for(@key) }
+
+    if not @is_started {
+      @is_started = true
+      written = Form { text: @key }
+      @propose_from(Respelling { form: written, untouched: 0 })
+      if not @key.is_empty() { return written }
+    }
+
     loop {
       form = try @make_cheapest()
-      if not form.text.is_empty() and not @given.has(form.text) {
-        @given.add(form.text)
+      if not form.text.is_empty() and not @taken.has(form.text) {
+        @taken.add(form.text)
         return form
       }
     }
@@ -51,11 +74,6 @@ pub Forms is Iterator {
 }
 
 fn Forms.make_cheapest(edit self) -> Form? {
-  if @written.take() is some(form) {
-    @propose_from(Respelling { form, untouched: 0 })
-    return form
-  }
-
   proposal = try @proposals.pop((a, b) => a < b)
   parent = @respellings[proposal.parent].form
   rule = @rules[proposal.rule]
@@ -71,6 +89,8 @@ fn Forms.make_cheapest(edit self) -> Form? {
 }
 
 fn Forms.propose_from(edit self, take respelling: Respelling) {
+  require respelling.form.cost >= 0
+
   text = respelling.form.text
 
   // An earlier way to this text cost no more, so this one only helps if it leaves more to respell.

@@ -22,10 +22,21 @@ pub data Gloss {
 }
 
 // The meanings of the word, or of each of its pieces, are in order.
-spec fn Gloss.is_ranked(self, period: Period) -> Bool {
-  match @finding {
+spec fn Finding.is_ranked(self, period: Period) -> Bool {
+  match self {
     :meanings(readings) => ranking.is_ranked(readings, period)
     :compound(pieces) => every piece in pieces { ranking.is_ranked(piece.readings, period) }
+    :nothing => true
+  }
+}
+
+// A meaning counts as exact just when it was reached from the word, or the piece, as it's written.
+spec fn Finding.is_labeled_for(self, word: Text) -> Bool {
+  match self {
+    :meanings(readings) => ranking.is_labeled_for(readings, word)
+    :compound(pieces) => every piece in pieces {
+      ranking.is_labeled_for(piece.readings, piece.written)
+    }
     :nothing => true
   }
 }
@@ -53,6 +64,7 @@ type Inquiry {
   is_split_likelier: Bool = false,
   need: Need? = none,
 }
+  claim @whole.written == @word
   claim if @splitter is some(splitter) { splitter.word == @word }
 
 fn Inquiry.advance(edit self, answers: Map<Question, Answer>, policy: Policy) {
@@ -78,6 +90,8 @@ fn Inquiry.beats_whole_word(self, cost: Int) -> Bool {
 }
 
 fn Inquiry.finding(self, period: Period) -> Finding {
+  claim result.is_labeled_for(@word)
+
   if @is_split_likelier and @splitter is some(splitter) {
     return if splitter.pieces(period) is some(pieces) { :compound(pieces) } else { :nothing }
   }
@@ -90,7 +104,7 @@ fn Inquiry.finding(self, period: Period) -> Finding {
 fn Inquiry.gloss(self, period: Period, ran_out: Bool) -> Gloss {
   claim result.written == @word
   claim if result.finding is :compound(pieces) { compound.letters_of(pieces) == @word.bytes }
-  claim result.is_ranked(period)
+  claim result.finding.is_ranked(period) and result.finding.is_labeled_for(@word)
   claim (result.unasked is not none) == (ran_out and @need is not none)
   claim if @need is not none { result.status() is not :found | :not_found }
 
@@ -123,7 +137,10 @@ pub fn gloss_all(words: [Text], policy: Policy, edit desk: Desk) -> List<Gloss> 
   }
 
   // Exact entries are above guesses, and within each of the two, the period's meanings are first.
-  claim every gloss in result { gloss.is_ranked(policy.period) }
+  claim every gloss in result { gloss.finding.is_ranked(policy.period) }
+
+  // What's called exact is the written spelling, and any other form is called a guess.
+  claim every gloss in result { gloss.finding.is_labeled_for(gloss.written) }
 
   // Nothing is blamed on the allowance while some of it is left.
   claim every gloss in result { gloss.unasked is none or desk.requests_left == 0 }

@@ -21,6 +21,8 @@ pub type Lookup {
   steps: Deque<Step> = Deque(),
   visited: Set<Text> = Set(),
 }
+  claim every reading in @readings { reading.form == @form }
+  claim every method { @form == old @form }
 
 pub fn Lookup.new(form: Form) -> Lookup {
   var lookup = Lookup { form }

@@ -1,6 +1,7 @@
 // Puts the meanings that were found for a word in order.
 import ./dictionary { Dictionary, Sense }
 import ./forms { Form }
+import ./letter
 import ./period { Fit, Period }
 
 // A meaning, and how it was reached: by looking up `form`, and then following `references`.
@@ -25,6 +26,11 @@ fn Reading.key(self, period: Period) -> (Int, Int, Int, Int, Int) {
   }
 
   (if @is_guess() { 1 } else { 0 }, fit, years_away, @form.cost, @references.size)
+}
+
+// A meaning counts as exact just when it was reached from `written` as it stands.
+pub spec fn is_labeled_for(readings: [Reading], written: Text) -> Bool {
+  every reading in readings { reading.form.is_labeled_for(letter.unbroken_key(written)) }
 }
 
 // 0 for a meaning that shares a year with the period, 1 for an undated one, and 2 for the rest.

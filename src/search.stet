@@ -23,6 +23,7 @@ pub data Policy {
 }
 
 pub type Search {
+  pub readonly written: Text,
   forms: Forms,
   min_letters: Int,
   // Only the last of these can be unfinished.
@@ -31,9 +32,13 @@ pub type Search {
   settled_at: Int? = none,
   is_out_of_forms: Bool = false,
 }
+  claim @forms.key == letter.unbroken_key(@written)
+  claim every lookup in @lookups { lookup.form.is_labeled_for(@forms.key) }
+  claim every method { @written == old @written }
 
 pub fn Search.of_word(word: Str, policy: Policy) -> Search {
   Search {
+    written: word,
     forms: Forms(letter.unbroken_key(word), policy.rules, :ending, policy.max_cost),
     min_letters: 1,
   }
@@ -42,7 +47,7 @@ pub fn Search.of_word(word: Str, policy: Policy) -> Search {
 pub fn Search.of_piece(piece: Str, is_last: Bool, policy: Policy) -> Search {
   end: Kind = if is_last { :ending } else { :link }
   forms = Forms(letter.unbroken_key(piece), policy.rules, end, policy.max_cost)
-  Search { forms, min_letters: policy.min_piece }
+  Search { written: piece, forms, min_letters: policy.min_piece }
 }
 
 // Returns none once the search is finished.
@@ -97,6 +102,7 @@ pub fn Search.loose_ends(self) -> List<Text> {
 // Returns the meanings that have been found so far, best first.
 pub fn Search.readings(self, period: Period) -> List<Reading> {
   claim ranking.is_ranked(result, period)
+  claim ranking.is_labeled_for(result, @written)
 
   // No meaning is lost, or shown as less likely than it is.
   claim every lookup in @lookups {
