@@ -1,5 +1,7 @@
 // Splits a word into pieces that the dictionaries know. This is Dijkstra's search for the cheapest
 // path from the word's start to its end, where each edge is a piece that has to be searched for.
+part proofs/compound
+
 import ./dictionary { Answer, Question }
 import ./letter
 import ./lookup { Need }
@@ -39,6 +41,9 @@ spec fn is_part(part: Text, word: Text, start: Int, end: Int) -> Bool {
 }
 
 pub fn Splitter.new(word: Str, policy: Policy) -> Splitter {
+  claim result.word == word
+  claim every answers: Map<Question, Answer> { result.is_thorough(answers) }
+
   var splitter = Splitter { word, offsets: letter.letter_offsets(word) + [word.size] }
   splitter.propose_from(0, 0, policy)
   splitter
@@ -75,7 +80,13 @@ fn Splitter.propose_from(edit self, start: Int, cost: Int, policy: Policy) {
 
 // Returns none once it has finished with a split, or has ruled them all out.
 pub fn Splitter.advance(edit self, answers: Map<Question, Answer>, policy: Policy) -> Need? {
+  proved require @is_thorough(answers)
+  claim @is_thorough(answers)
+  claim result is not none or @is_idle()
+
   loop {
+    invariant @is_thorough(answers)
+
     candidate = @dequeue() else return @improve_pieces(answers, policy)
     (start, end) = (@offsets[candidate.start], @offsets[candidate.end])
     span = (start, end)
@@ -110,9 +121,14 @@ pub fn Splitter.advance(edit self, answers: Map<Question, Answer>, policy: Polic
 // Guessing goes on for a piece whose meanings are all from another time, but only once its split is
 // found. Any sooner, those unlikely guesses would hold up the likelier questions about the word.
 fn Splitter.improve_pieces(edit self, answers: Map<Question, Answer>, policy: Policy) -> Need? {
+  proved require @is_thorough(answers)
+  claim @is_thorough(answers)
+
   split_cost = try @reached.get(@word.size)?.cost
   var needs = List<Need>(), end = @word.size
   while end > 0 {
+    invariant @is_thorough(answers)
+
     edit found = @reached.get(end) else panic("a split has no gaps")
     if found.search.advance(answers, policy) is some(need) {
       needs.push(Need { ..need, cost: split_cost - found.search.least_cost() + need.cost })
@@ -130,6 +146,7 @@ pub fn Splitter.least_cost(self) -> Int? { @reached.get(@word.size)?.cost else @
 
 // Returns the split, if one has been found.
 pub fn Splitter.pieces(self, period: Period) -> List<Piece>? {
+  claim (result is not none) == @has_split()
   claim if result is some(pieces) { letters_of(pieces) == @word.bytes }
   claim if result is some(pieces) {
     every piece in pieces {
@@ -138,11 +155,12 @@ pub fn Splitter.pieces(self, period: Period) -> List<Piece>? {
     }
   }
 
+  if not @reached.has(@word.size) { return none }
   var pieces = List<Piece>(), end = @word.size
   while end > 0 {
     invariant 0 <= end <= @word.size and letters_of(pieces) == @word.bytes[end..]
 
-    found = try @reached.get(end)
+    found = @reached.get(end) else panic("a split has no gaps")
     readings = found.search.readings(period)
     pieces.insert(0, Piece { written: @word[found.start..end], readings })
     end = found.start

@@ -25,6 +25,7 @@ pub type Desk {
 }
   // An answer is never forgotten or replaced, or it could be paid for again.
   claim every method { dictionary.keeps(@answers, old @answers) }
+  claim every method { @requests_left <= old @requests_left }
 
 pub fn Desk.new(historical: web.Site, modern: web.Site, allowance: Size) -> Desk {
   claim result.requests_left == allowance

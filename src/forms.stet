@@ -1,5 +1,7 @@
 // Proposes the forms that the rules make of a word, likeliest first. There can be exponentially
 // many, so each is only made when it's wanted.
+part proofs/forms
+
 import ./rules { Kind, Rule }
 
 // `changes` are the rules that made the form, in order, and `cost` is their total.
@@ -24,7 +26,7 @@ pub type Forms {
   pub readonly key: Text,
   rules: List<Rule>,
   max_cost: Int?,
-  is_started: Bool = false,
+  pub readonly is_started: Bool = false,
   respellings: List<Respelling> = [],
   proposals: Heap<Proposal> = Heap(),
   least_untouched: Map<Text, Int> = Map(),
@@ -39,7 +41,7 @@ pub type Forms {
 // The forms of `key` are itself, and what any spelling rules and then at most one rule of the kind
 // `end` make of it.
 pub fn Forms.new(key: Str, rules: [Rule], end: Kind, max_cost: Int? = none) -> Forms {
-  claim result.key == key
+  claim result.key == key and not result.is_started
 
   Forms {
     key,
@@ -55,6 +57,7 @@ pub Forms is Iterator {
   // Each form comes once, by the cheapest way to make it.
   fn next(edit self) -> Form? {
     claim if result is some(form) { form.is_labeled_for(@key) }
+    claim if not old @is_started and @key.size > 0 { result is some(form) and form.text == @key }
 
     if not @is_started {
       @is_started = true

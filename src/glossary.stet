@@ -1,5 +1,8 @@
 // Shares the allowance among a letter's words, and says how each word's search ended.
+part proofs/glossary
+
 import web { Http }
+import ./absence
 import ./compound { Piece, Splitter }
 import ./desk { Desk }
 import ./dictionary { Answer, Question }
@@ -63,12 +66,25 @@ type Inquiry {
   splitter: Splitter? = none,
   is_split_likelier: Bool = false,
   need: Need? = none,
+  // Whether the allowance was spent when its need's turn came.
+  ran_out: Bool = false,
 }
   claim @whole.written == @word
   claim if @splitter is some(splitter) { splitter.word == @word }
 
+fn Inquiry.new(word: Text, answers: Map<Question, Answer>, policy: Policy) -> Inquiry {
+  claim result.word == word and not result.ran_out
+  claim result.is_thorough(answers, policy) and result.is_up_to_date()
+
+  var inquiry = Inquiry { word, whole: Search.of_word(word, policy) }
+  inquiry.advance(answers, policy)
+  inquiry
+}
+
 fn Inquiry.advance(edit self, answers: Map<Question, Answer>, policy: Policy) {
-  claim @word == old @word
+  proved require @is_thorough(answers, policy)
+  claim @word == old @word and @ran_out == old @ran_out
+  claim @is_thorough(answers, policy) and @is_up_to_date()
 
   @need = @whole.advance(answers, policy)
   @is_split_likelier = false
@@ -101,19 +117,20 @@ fn Inquiry.finding(self, period: Period) -> Finding {
 
 // A question is only left open if the allowance ran out, or else both dictionaries were given up
 // on.
-fn Inquiry.gloss(self, period: Period, ran_out: Bool) -> Gloss {
+fn Inquiry.gloss(self, period: Period) -> Gloss {
   claim result.written == @word
   claim if result.finding is :compound(pieces) { compound.letters_of(pieces) == @word.bytes }
   claim result.finding.is_ranked(period) and result.finding.is_labeled_for(@word)
-  claim (result.unasked is not none) == (ran_out and @need is not none)
+  claim (result.unasked is not none) == (@ran_out and @need is not none)
   claim if @need is not none { result.status() is not :found | :not_found }
+  claim if @is_up_to_date() and result.status() == :not_found { @is_exhausted() }
 
-  is_stranded = @need is not none and not ran_out
+  is_stranded = @need is not none and not @ran_out
   Gloss {
     written: @word,
     finding: @finding(period),
     loose_ends: @whole.loose_ends(),
-    unasked: if ran_out { @need?.question } else { none },
+    unasked: if @ran_out { @need?.question } else { none },
     had_failure: is_stranded or @whole.had_failure() or @splitter?.had_failure == true,
   }
 }
@@ -142,30 +159,65 @@ pub fn gloss_all(words: [Text], policy: Policy, edit desk: Desk) -> List<Gloss> 
   // What's called exact is the written spelling, and any other form is called a guess.
   claim every gloss in result { gloss.finding.is_labeled_for(gloss.written) }
 
+  // A word is only called not found if both dictionaries answered for each of its forms, and for
+  // all that those refer to, and had no meaning.
+  claim every gloss in result {
+    if gloss.status() == :not_found {
+      absence.word_scope(gloss.written, policy).is_absent(desk.answers)
+    }
+  }
+
   // Nothing is blamed on the allowance while some of it is left.
   claim every gloss in result { gloss.unasked is none or desk.requests_left == 0 }
 
-  var inquiries = words.map(word => Inquiry { word, whole: Search.of_word(word, policy) })
-  var queue = Heap<Turn>(), ran_out = Set<Int>()
-  for word in 0..words.size {
-    queue.push(Turn { cost: 0, round: 0, word }, (a, b) => a < b)
+  var inquiries = words.map(word => Inquiry(word, desk.answers, policy))
+  take_turns(edit inquiries, policy, edit desk)
+  prove every inquiry in inquiries {
+    if inquiry.is_exhausted() {
+      absence.word_scope(inquiry.word, policy).is_absent(desk.answers)
+    }
+  } by {
+    not_found_is_absent(inquiry, desk.answers, policy)
+  }
+
+  inquiries.map(inquiry => inquiry.gloss(policy.period))
+}
+
+// Goes on until no question is left that can be asked.
+fn take_turns(edit inquiries: List<Inquiry>, policy: Policy, edit desk: Desk) {
+  proved require every inquiry in inquiries { not inquiry.ran_out }
+  proved require all_are_sound(inquiries, desk.answers, policy)
+  claim all_are_sound(inquiries, desk.answers, policy)
+  claim Http.send.calls.size <= old desk.requests_left
+  claim dictionary.keeps(desk.answers, old desk.answers)
+  claim inquiries.size == old inquiries.size
+  claim every at, inquiry in inquiries { inquiry.word == (old inquiries)[at].word }
+  claim every inquiry in inquiries { not inquiry.ran_out or desk.requests_left == 0 }
+
+  var queue = Heap<Turn>()
+  for word, inquiry in inquiries {
+    need = inquiry.need else continue
+    queue.push(Turn { cost: need.cost, round: 0, word }, (a, b) => a < b)
   }
 
   while queue.pop((a, b) => a < b) is some(turn) {
     invariant Http.send.calls.size <= old desk.requests_left - desk.requests_left
-    invariant ran_out.is_empty() or desk.requests_left == 0
+    invariant every inquiry in inquiries { not inquiry.ran_out or desk.requests_left == 0 }
+    invariant all_are_sound(inquiries, desk.answers, policy)
 
-    edit inquiry = inquiries[turn.word]
-    if inquiry.need is some(need) and not desk.ask(need.question) {
-      if not desk.has_given_up_on_both() { ran_out.add(turn.word) }
+    need = inquiries[turn.word].need else panic("only a word with a question waits for a turn")
+    spec earlier = desk.answers
+    is_answered = desk.ask(need.question)
+    proof all_stay_sound(inquiries, policy, earlier, desk.answers)
+    if not is_answered {
+      inquiries[turn.word].ran_out = not desk.has_given_up_on_both()
       continue
     }
 
+    edit inquiry = inquiries[turn.word]
     inquiry.advance(desk.answers, policy)
-    if inquiry.need is some(need) {
-      queue.push(Turn { ..turn, cost: need.cost, round: turn.round + 1 }, (a, b) => a < b)
+    if inquiry.need is some(next) {
+      queue.push(Turn { ..turn, cost: next.cost, round: turn.round + 1 }, (a, b) => a < b)
     }
   }
-
-  List.filled_by(words.size, word => inquiries[word].gloss(policy.period, ran_out.has(word)))
 }

@@ -1,7 +1,10 @@
 // Looks up one form in both dictionaries, and follows its cross-references. Like the searches that
 // are built on it, a lookup sends nothing: it goes as far as the known answers take it, and then
 // says what it needs.
+part proofs/lookup
+
 import unicode
+import ./absence
 import ./dictionary { Answer, Dictionary, Entry, Question }
 import ./forms { Form }
 import ./letter
@@ -19,13 +22,17 @@ pub type Lookup {
   pub readonly referred_to: List<Text> = [],
   pub readonly had_failure: Bool = false,
   steps: Deque<Step> = Deque(),
-  visited: Set<Text> = Set(),
+  visited: Set<Text>,
 }
   claim every reading in @readings { reading.form == @form }
+  claim @visited.has(@form.text)
   claim every method { @form == old @form }
 
 pub fn Lookup.new(form: Form) -> Lookup {
-  var lookup = Lookup { form }
+  claim result.form == form
+  claim every answers: Map<Question, Answer> { result.is_thorough(answers) }
+
+  var lookup = Lookup { form, visited: Set.of([form.text]) }
 
   // The written spelling is likelier to be in the historical dictionary, and a guess in the modern.
   lookup.visit(form.text, [], first: if form.changes.is_empty() { :historical } else { :modern })
@@ -33,6 +40,14 @@ pub fn Lookup.new(form: Form) -> Lookup {
 }
 
 fn Lookup.visit(edit self, form: Str, references: [Text], first: Dictionary) {
+  claim every other: Text {
+    @visited.has(other) == (other == form or (old @visited).has(other))
+  }
+
+  claim every question: Question {
+    if question.form == form or (old self).is_waiting_for(question) { @is_waiting_for(question) }
+  }
+
   @visited.add(form)
   for dictionary in [first, first.other()] {
     @steps.push_back(Step { question: Question { dictionary, form }, references })
@@ -41,21 +56,59 @@ fn Lookup.visit(edit self, form: Str, references: [Text], first: Dictionary) {
 
 // Returns none once the lookup is finished.
 pub fn Lookup.advance(edit self, answers: Map<Question, Answer>) -> Need? {
+  proved require @is_thorough(answers)
+  claim @is_thorough(answers)
+  claim @readings.size >= old @readings.size and (@had_failure or not old @had_failure)
+  claim result is not none
+    or @had_failure
+    or @readings.size > 0
+    or absence.is_dead_end(@form.text, answers)
+
   loop {
+    invariant @is_thorough(answers)
+
     step = try @steps.first()
 
     // Each reference adds to the cost, so that a long chain can't hold up the other words.
     answer = answers.get(step.question)
       else return Need { question: step.question, cost: @form.cost + step.references.size }
+    spec before = self
     _ = @steps.pop_front()
+    prove every question: Question {
+      if before.is_waiting_for(question) { question == step.question or @is_waiting_for(question) }
+    }
+
     match answer {
-      :entries(entries) => for entry in entries { @read(entry, step) }
+      :entries(entries) => @read_all(entries, step)
       :failed => @had_failure = true
     }
+
+    proof absence.stays_fruitless(before.visited, @visited, answers)
+    prove @had_failure
+      or @readings.size > 0
+      or absence.is_fruitless(step.question, @visited, answers)
+  }
+}
+
+fn Lookup.read_all(edit self, entries: [Entry], step: Step) {
+  claim @had_failure == old @had_failure and @readings.size >= old @readings.size
+  claim @readings.size > 0 or every entry in entries { absence.is_bare(entry, @visited) }
+  claim @has_only_grown(old self)
+
+  for at, entry in entries {
+    invariant @readings.size > 0 or every done in entries[..at] { absence.is_bare(done, @visited) }
+    invariant @has_only_grown(old self)
+
+    @read(entry, step)
   }
 }
 
 fn Lookup.read(edit self, entry: Entry, step: Step) {
+  claim @had_failure == old @had_failure
+    and @readings.size == old @readings.size + entry.senses.size
+  claim entry.senses.size > 0 or absence.is_bare(entry, @visited)
+  claim @has_only_grown(old self)
+
   for sense in entry.senses {
     @readings.push(Reading {
       form: @form,

@@ -1,5 +1,8 @@
 // The search for the meanings of one word, or of one piece of a compound: first as it's written,
 // and then in its guessed forms.
+part proofs/search
+
+import ./absence { Scope }
 import ./dictionary { Answer, Dictionary, Question, Sense }
 import ./forms { Forms }
 import ./letter
@@ -24,6 +27,7 @@ pub data Policy {
 
 pub type Search {
   pub readonly written: Text,
+  pub readonly scope: ProofOnly<Scope>,
   forms: Forms,
   min_letters: Int,
   // Only the last of these can be unfinished.
@@ -34,25 +38,49 @@ pub type Search {
 }
   claim @forms.key == letter.unbroken_key(@written)
   claim every lookup in @lookups { lookup.form.is_labeled_for(@forms.key) }
-  claim every method { @written == old @written }
+  claim @settled_at is none or @has_meaning()
+  claim every method { @written == old @written and identical(@scope, old @scope) }
 
 pub fn Search.of_word(word: Str, policy: Policy) -> Search {
+  claim result.written == word
+  claim identical(result.scope, absence.word_scope(result.written, policy))
+  claim every answers: Map<Question, Answer> { result.is_thorough(answers) }
+
   Search {
     written: word,
+    scope: proof_only(absence.word_scope(word, policy)),
     forms: Forms(letter.unbroken_key(word), policy.rules, :ending, policy.max_cost),
     min_letters: 1,
   }
 }
 
 pub fn Search.of_piece(piece: Str, is_last: Bool, policy: Policy) -> Search {
+  claim result.written == piece
+  claim identical(result.scope, absence.piece_scope(result.written, is_last, policy))
+  claim every answers: Map<Question, Answer> { result.is_thorough(answers) }
+
   end: Kind = if is_last { :ending } else { :link }
   forms = Forms(letter.unbroken_key(piece), policy.rules, end, policy.max_cost)
-  Search { written: piece, forms, min_letters: policy.min_piece }
+  Search {
+    written: piece,
+    scope: proof_only(absence.piece_scope(piece, is_last, policy)),
+    forms,
+    min_letters: policy.min_piece,
+  }
 }
 
 // Returns none once the search is finished.
 pub fn Search.advance(edit self, answers: Map<Question, Answer>, policy: Policy) -> Need? {
+  proved require @is_thorough(answers)
+  claim @is_thorough(answers)
+
+  claim result is not none or @has_meaning() or @is_ruled_out()
+  claim if (old self).has_meaning() { @has_meaning() }
+
   loop {
+    invariant @is_thorough(answers)
+    invariant if (old self).has_meaning() { @has_meaning() }
+
     if edit @lookups.last() is some(lookup) {
       if lookup.advance(answers) is some(need) { return need }
       if lookup.readings.any(reading => reading.fit(policy.period) is not :outside(_)) {
@@ -60,6 +88,7 @@ pub fn Search.advance(edit self, answers: Map<Question, Answer>, policy: Policy)
       }
     }
 
+    proof forms.gives_first_or_later(@forms)
     form = @forms.next() else {
       @is_out_of_forms = true
       return none

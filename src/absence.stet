@@ -1,0 +1,81 @@
+// What the dictionaries have to have answered before a word may be called not found. Only claims
+// use these definitions.
+part proofs/absence
+
+import unicode
+import ./dictionary { Answer, Dictionary, Entry, Question }
+import ./forms { Forms }
+import ./letter
+import ./rules { Kind }
+import ./search { Policy }
+
+// The entry has no meaning, and refers to nothing but `forms`.
+pub spec fn is_bare(entry: Entry, forms: Set<Text>) -> Bool {
+  opaque
+
+  entry.senses.size == 0 and every headword in entry.see { is_among(headword, forms) }
+}
+
+pub spec fn is_among(headword: Text, forms: Set<Text>) -> Bool {
+  if form_of(headword) is some(form) { form.size == 0 or forms.has(form) }
+}
+
+// The question was asked, it didn't fail, and it brought only bare entries, if any.
+pub spec fn is_fruitless(
+  question: Question,
+  forms: Set<Text>,
+  answers: Map<Question, Answer>,
+) -> Bool {
+  answers.get(question) is some(:entries(entries))
+    and every entry in entries { is_bare(entry, forms) }
+}
+
+// Both dictionaries answered for `form`, and for all that it refers to, without giving a meaning.
+pub spec fn is_dead_end(form: Text, answers: Map<Question, Answer>) -> Bool {
+  any forms: Set<Text> {
+    forms.has(form) and every question: Question {
+      if forms.has(question.form) { is_fruitless(question, forms, answers) }
+    }
+  }
+}
+
+// What a search has to cover: `written` itself and each form that `Forms` makes of it, unless
+// they're too short.
+pub data Scope { written: Text, end: Kind, min_letters: Int, policy: Policy }
+
+pub spec fn word_scope(word: Text, policy: Policy) -> Scope {
+  Scope { written: word, end: :ending, min_letters: 1, policy }
+}
+
+pub spec fn piece_scope(piece: Text, is_last: Bool, policy: Policy) -> Scope {
+  Scope {
+    written: piece,
+    end: if is_last { :ending } else { :link },
+    min_letters: policy.min_piece,
+    policy,
+  }
+}
+
+pub spec fn Scope.has(self, form: Text) -> Bool {
+  @forms() is some(forms)
+    and ((form == forms.key and form.size > 0) or forms.will_give(form))
+    and letter_count(form) is some(count)
+    and count >= @min_letters
+}
+
+pub spec fn Scope.is_absent(self, answers: Map<Question, Answer>) -> Bool {
+  opaque
+
+  every form: Text {
+    if @has(form) { is_dead_end(form, answers) }
+  }
+}
+
+// These are optional only so that a proof needn't show that they don't run out of memory.
+fn Scope.forms(self) -> Forms? {
+  Forms(letter.unbroken_key(@written), @policy.rules, @end, @policy.max_cost)
+}
+
+fn letter_count(form: Text) -> Int? { letter.letter_offsets(form).size }
+
+fn form_of(headword: Text) -> Text? { letter.key(unicode.trim(headword)) }

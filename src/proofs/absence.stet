@@ -1,0 +1,17 @@
+part of absence
+
+pub proof fn stays_dead_end(
+  form: Text,
+  earlier: Map<Question, Answer>,
+  later: Map<Question, Answer>,
+) {
+  require dictionary.keeps(later, earlier)
+  claim if is_dead_end(form, earlier) { is_dead_end(form, later) }
+}
+
+pub proof fn stays_fruitless(fewer: Set<Text>, more: Set<Text>, answers: Map<Question, Answer>) {
+  require every form in fewer { more.has(form) }
+  claim every question: Question {
+    if is_fruitless(question, fewer, answers) { is_fruitless(question, more, answers) }
+  }
+}

@@ -1,0 +1,74 @@
+part of glossary
+
+spec fn Inquiry.is_thorough(self, answers: Map<Question, Answer>, policy: Policy) -> Bool {
+  identical(@whole.scope, absence.word_scope(@word, policy))
+    and @whole.is_thorough(answers)
+    and (if @splitter is some(splitter) { splitter.is_thorough(answers) })
+}
+
+// It needs an answer, or has found something, or else its searches have come to their ends.
+spec fn Inquiry.is_up_to_date(self) -> Bool {
+  opaque
+
+  if @need is not none { return true }
+  if @is_split_likelier { return @splitter is some(splitter) and splitter.has_split() }
+  @whole.has_meaning()
+    or (@whole.is_ruled_out()
+      and @splitter is some(splitter)
+      and splitter.is_idle()
+      and not splitter.has_split())
+}
+
+proof fn stays_thorough(
+  inquiry: Inquiry,
+  policy: Policy,
+  earlier: Map<Question, Answer>,
+  later: Map<Question, Answer>,
+) {
+  require inquiry.is_thorough(earlier, policy), dictionary.keeps(later, earlier)
+  claim inquiry.is_thorough(later, policy)
+
+  search.stays_thorough(inquiry.whole, earlier, later)
+  if inquiry.splitter is some(splitter) { compound.stays_thorough(splitter, earlier, later) }
+}
+
+spec fn all_are_sound(
+  inquiries: [Inquiry],
+  answers: Map<Question, Answer>,
+  policy: Policy,
+) -> Bool {
+  every inquiry in inquiries {
+    inquiry.is_thorough(answers, policy) and inquiry.is_up_to_date()
+  }
+}
+
+proof fn all_stay_sound(
+  inquiries: [Inquiry],
+  policy: Policy,
+  earlier: Map<Question, Answer>,
+  later: Map<Question, Answer>,
+) {
+  require all_are_sound(inquiries, earlier, policy), dictionary.keeps(later, earlier)
+  claim all_are_sound(inquiries, later, policy)
+
+  prove every inquiry in inquiries { inquiry.is_thorough(later, policy) } by {
+    stays_thorough(inquiry, policy, earlier, later)
+  }
+}
+
+proof fn not_found_is_absent(inquiry: Inquiry, answers: Map<Question, Answer>, policy: Policy) {
+  require inquiry.is_thorough(answers, policy), inquiry.is_exhausted()
+  claim absence.word_scope(inquiry.word, policy).is_absent(answers)
+}
+
+// Both of its searches have come to their ends, with no meaning and no failure.
+spec fn Inquiry.is_exhausted(self) -> Bool {
+  opaque
+
+  @whole.is_ruled_out()
+    and not @whole.had_failure()
+    and @splitter is some(splitter)
+    and splitter.is_idle()
+    and not splitter.has_split()
+    and not splitter.had_failure
+}
