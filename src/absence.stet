@@ -71,11 +71,58 @@ pub spec fn Scope.is_absent(self, answers: Map<Question, Answer>) -> Bool {
   }
 }
 
+// `cuts` are the positions of the letters that begin two or more pieces, and then the word's end.
+pub spec fn is_split(cuts: [Int], letter_count: Int, policy: Policy) -> Bool {
+  cuts.size >= 3
+    and cuts[0] == 0
+    and cuts[cuts.size - 1] == letter_count
+    and (every cut in cuts { 0 <= cut <= letter_count })
+    and every at in 1..cuts.size { cuts[at] - cuts[at - 1] >= policy.min_piece }
+}
+
+// The piece between two byte offsets is absent in all of its forms.
+pub spec fn is_piece_absent(
+  word: Text,
+  start: Int,
+  end: Int,
+  policy: Policy,
+  answers: Map<Question, Answer>,
+) -> Bool {
+  opaque
+
+  every piece: Text {
+    if is_part(piece, word, start, end) {
+      piece_scope(piece, end == word.size, policy).is_absent(answers)
+    }
+  }
+}
+
+pub spec fn is_part(part: Text, word: Text, start: Int, end: Int) -> Bool {
+  0 <= start <= end <= word.size and part.bytes == word.bytes[start..end]
+}
+
+// However the word is split, one of the pieces is absent.
+pub spec fn has_no_split(word: Text, policy: Policy, answers: Map<Question, Answer>) -> Bool {
+  opaque
+
+  if cut_offsets(word) is some(offsets) {
+    every cuts: List<Int> {
+      if is_split(cuts, offsets.size - 1, policy) {
+        any at in 1..cuts.size {
+          is_piece_absent(word, offsets[cuts[at - 1]], offsets[cuts[at]], policy, answers)
+        }
+      }
+    }
+  }
+}
+
 // These are optional only so that a proof needn't show that they don't run out of memory.
 fn Scope.forms(self) -> Forms? {
   Forms(letter.unbroken_key(@written), @policy.rules, @end, @policy.max_cost)
 }
 
 fn letter_count(form: Text) -> Int? { letter.letter_offsets(form).size }
+
+pub fn cut_offsets(word: Text) -> List<Int>? { letter.letter_offsets(word) + [word.size] }
 
 fn form_of(headword: Text) -> Text? { letter.key(unicode.trim(headword)) }

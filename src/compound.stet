@@ -2,6 +2,7 @@
 // path from the word's start to its end, where each edge is a piece that has to be searched for.
 part proofs/compound
 
+import ./absence
 import ./dictionary { Answer, Question }
 import ./letter
 import ./lookup { Need }
@@ -32,17 +33,20 @@ pub type Splitter {
   reached: Map<Int, Found> = Map(),
   pub readonly had_failure: Bool = false,
 }
-  claim every span, search in @searches { is_part(search.written, @word, span.0, span.1) }
-  claim every end, found in @reached { is_part(found.search.written, @word, found.start, end) }
+  claim if absence.cut_offsets(@word) is some(offsets) { @offsets == offsets }
+  claim @offsets.last() == @word.size
+  claim every later in 0..@offsets.size {
+    every at in 0..later { @offsets[at] < @offsets[later] }
+  }
+  claim every span, search in @searches { absence.is_part(search.written, @word, span.0, span.1) }
+  claim every end, found in @reached {
+    absence.is_part(found.search.written, @word, found.start, end)
+  }
   claim every method { @word == old @word }
-
-spec fn is_part(part: Text, word: Text, start: Int, end: Int) -> Bool {
-  0 <= start <= end <= word.size and part.bytes == word.bytes[start..end]
-}
 
 pub fn Splitter.new(word: Str, policy: Policy) -> Splitter {
   claim result.word == word
-  claim every answers: Map<Question, Answer> { result.is_thorough(answers) }
+  claim every answers: Map<Question, Answer> { result.is_thorough(answers, policy) }
 
   var splitter = Splitter { word, offsets: letter.letter_offsets(word) + [word.size] }
   splitter.propose_from(0, 0, policy)
@@ -57,16 +61,27 @@ fn Candidate.order(self, letter_count: Int) -> (Int, Int, Int, Int) {
 }
 
 fn Splitter.enqueue(edit self, candidate: Candidate) {
+  claim @is_queued(candidate.start, candidate.end)
+  claim every each in old @queue.items() { @is_queued(each.start, each.end) }
+
   count = @letter_count()
   @queue.push(candidate, (a, b) => a.order(count) < b.order(count))
 }
 
 fn Splitter.dequeue(edit self) -> Candidate? {
+  claim result is not none or @is_idle()
+  claim every each in old @queue.items() { result == each or @is_queued(each.start, each.end) }
+
   count = @letter_count()
   @queue.pop((a, b) => a.order(count) < b.order(count))
 }
 
 fn Splitter.propose_from(edit self, start: Int, cost: Int, policy: Policy) {
+  claim every each in old @queue.items() { @is_queued(each.start, each.end) }
+  claim every end in 0..@offsets.size {
+    if is_piece(start, end, @offsets.size - 1, policy) { @is_queued(start, end) }
+  }
+
   // The whole word isn't a piece, and has been searched for already.
   if start > 0 {
     @enqueue(Candidate { start, end: @letter_count(), base_cost: cost, cost })
@@ -80,12 +95,12 @@ fn Splitter.propose_from(edit self, start: Int, cost: Int, policy: Policy) {
 
 // Returns none once it has finished with a split, or has ruled them all out.
 pub fn Splitter.advance(edit self, answers: Map<Question, Answer>, policy: Policy) -> Need? {
-  proved require @is_thorough(answers)
-  claim @is_thorough(answers)
+  proved require @is_thorough(answers, policy)
+  claim @is_thorough(answers, policy)
   claim result is not none or @is_idle()
 
   loop {
-    invariant @is_thorough(answers)
+    invariant @is_thorough(answers, policy)
 
     candidate = @dequeue() else return @improve_pieces(answers, policy)
     (start, end) = (@offsets[candidate.start], @offsets[candidate.end])
@@ -96,6 +111,7 @@ pub fn Splitter.advance(edit self, answers: Map<Question, Answer>, policy: Polic
     if @reached.get(end) is some(found) and found.start != start { continue }
 
     need = search.advance(answers, policy)
+    proof ruled_out_is_absent(search, @word, start, end, policy, answers)
     if search.had_failure() { @had_failure = true }
     cost = candidate.base_cost + search.least_cost()
     if cost > candidate.cost {
@@ -104,16 +120,16 @@ pub fn Splitter.advance(edit self, answers: Map<Question, Answer>, policy: Polic
       continue
     }
 
-    // A piece counts from its first meaning on, in case the allowance ends before its search does.
-    if search.has_meaning() { @reached[end] = Found { start, cost, search } }
-
     if need is some(next) and not search.is_past_first_meaning() {
+      // The split counts from its last piece's first meaning on, in case the allowance ends here.
+      if is_last and search.has_meaning() { @reached[end] = Found { start, cost, search } }
       @searches[span] = search
       @enqueue(candidate)
       return Need { ..next, cost: candidate.base_cost + next.cost }
     }
 
     if not search.has_meaning() { continue }
+    @reached[end] = Found { start, cost, search }
     if is_last { @queue.clear() } else { @propose_from(candidate.end, cost, policy) }
   }
 }
@@ -121,13 +137,13 @@ pub fn Splitter.advance(edit self, answers: Map<Question, Answer>, policy: Polic
 // Guessing goes on for a piece whose meanings are all from another time, but only once its split is
 // found. Any sooner, those unlikely guesses would hold up the likelier questions about the word.
 fn Splitter.improve_pieces(edit self, answers: Map<Question, Answer>, policy: Policy) -> Need? {
-  proved require @is_thorough(answers)
-  claim @is_thorough(answers)
+  proved require @is_thorough(answers, policy)
+  claim @is_thorough(answers, policy)
 
   split_cost = try @reached.get(@word.size)?.cost
   var needs = List<Need>(), end = @word.size
   while end > 0 {
-    invariant @is_thorough(answers)
+    invariant @is_thorough(answers, policy)
 
     edit found = @reached.get(end) else panic("a split has no gaps")
     if found.search.advance(answers, policy) is some(need) {

@@ -160,10 +160,11 @@ pub fn gloss_all(words: [Text], policy: Policy, edit desk: Desk) -> List<Gloss> 
   claim every gloss in result { gloss.finding.is_labeled_for(gloss.written) }
 
   // A word is only called not found if both dictionaries answered for each of its forms, and for
-  // all that those refer to, and had no meaning.
+  // all that those refer to, and had no meaning. The same goes for a piece of each way to split it.
   claim every gloss in result {
     if gloss.status() == :not_found {
       absence.word_scope(gloss.written, policy).is_absent(desk.answers)
+        and absence.has_no_split(gloss.written, policy, desk.answers)
     }
   }
 
@@ -175,6 +176,7 @@ pub fn gloss_all(words: [Text], policy: Policy, edit desk: Desk) -> List<Gloss> 
   prove every inquiry in inquiries {
     if inquiry.is_exhausted() {
       absence.word_scope(inquiry.word, policy).is_absent(desk.answers)
+        and absence.has_no_split(inquiry.word, policy, desk.answers)
     }
   } by {
     not_found_is_absent(inquiry, desk.answers, policy)

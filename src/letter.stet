@@ -73,6 +73,11 @@ pub fn is_letter(grapheme: Str) -> Bool { grapheme.chars.any(c => unicode.is_let
 
 // Returns the byte offset of each letter. A word can be cut there without losing an accent.
 pub fn letter_offsets(word: Str) -> List<Int> {
+  claim every offset in result { 0 <= offset < word.size }
+  claim every later in 0..result.size {
+    every at in 0..later { result[at] < result[later] }
+  }
+
   var offsets = List<Int>(), offset = 0
   for grapheme in unicode.graphemes(word) {
     if is_letter(grapheme) { offsets.push(offset) }

@@ -117,6 +117,8 @@ pub fn Search.least_cost(self) -> Int {
 
 // Whether it has a meaning, and has gone on to less likely forms in the hope of a better date.
 pub fn Search.is_past_first_meaning(self) -> Bool {
+  claim if result { @has_meaning() }
+
   @lookups.last() is some(lookup) and lookup.form.cost > @least_cost()
 }
 

@@ -3,7 +3,7 @@ part of glossary
 spec fn Inquiry.is_thorough(self, answers: Map<Question, Answer>, policy: Policy) -> Bool {
   identical(@whole.scope, absence.word_scope(@word, policy))
     and @whole.is_thorough(answers)
-    and (if @splitter is some(splitter) { splitter.is_thorough(answers) })
+    and (if @splitter is some(splitter) { splitter.is_thorough(answers, policy) })
 }
 
 // It needs an answer, or has found something, or else its searches have come to their ends.
@@ -29,7 +29,9 @@ proof fn stays_thorough(
   claim inquiry.is_thorough(later, policy)
 
   search.stays_thorough(inquiry.whole, earlier, later)
-  if inquiry.splitter is some(splitter) { compound.stays_thorough(splitter, earlier, later) }
+  if inquiry.splitter is some(splitter) {
+    compound.stays_thorough(splitter, policy, earlier, later)
+  }
 }
 
 spec fn all_are_sound(
@@ -59,6 +61,11 @@ proof fn all_stay_sound(
 proof fn not_found_is_absent(inquiry: Inquiry, answers: Map<Question, Answer>, policy: Policy) {
   require inquiry.is_thorough(answers, policy), inquiry.is_exhausted()
   claim absence.word_scope(inquiry.word, policy).is_absent(answers)
+  claim absence.has_no_split(inquiry.word, policy, answers)
+
+  if inquiry.splitter is some(splitter) {
+    compound.rules_out_every_split(splitter, answers, policy)
+  }
 }
 
 // Both of its searches have come to their ends, with no meaning and no failure.
