@@ -45,7 +45,7 @@ pub type Splitter {
   claim every method { @word == old @word }
 
 pub fn Splitter.new(word: Str, policy: Policy) -> Splitter {
-  claim result.word == word
+  claim result.word == word and not result.has_met_failure()
   claim every answers: Map<Question, Answer> { result.is_thorough(answers, policy) }
 
   var splitter = Splitter { word, offsets: letter.letter_offsets(word) + [word.size] }
@@ -97,10 +97,17 @@ fn Splitter.propose_from(edit self, start: Int, cost: Int, policy: Policy) {
 pub fn Splitter.advance(edit self, answers: Map<Question, Answer>, policy: Policy) -> Need? {
   proved require @is_thorough(answers, policy)
   claim @is_thorough(answers, policy)
+  claim if @has_met_failure() {
+    (old self).has_met_failure() or dictionary.has_failure(answers)
+  }
+
   claim result is not none or @is_idle()
 
   loop {
     invariant @is_thorough(answers, policy)
+    invariant if @has_met_failure() {
+      (old self).has_met_failure() or dictionary.has_failure(answers)
+    }
 
     candidate = @dequeue() else return @improve_pieces(answers, policy)
     (start, end) = (@offsets[candidate.start], @offsets[candidate.end])
@@ -139,11 +146,17 @@ pub fn Splitter.advance(edit self, answers: Map<Question, Answer>, policy: Polic
 fn Splitter.improve_pieces(edit self, answers: Map<Question, Answer>, policy: Policy) -> Need? {
   proved require @is_thorough(answers, policy)
   claim @is_thorough(answers, policy)
+  claim if @has_met_failure() {
+    (old self).has_met_failure() or dictionary.has_failure(answers)
+  }
 
   split_cost = try @reached.get(@word.size)?.cost
   var needs = List<Need>(), end = @word.size
   while end > 0 {
     invariant @is_thorough(answers, policy)
+    invariant if @has_met_failure() {
+      (old self).has_met_failure() or dictionary.has_failure(answers)
+    }
 
     edit found = @reached.get(end) else panic("a split has no gaps")
     if found.search.advance(answers, policy) is some(need) {

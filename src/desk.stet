@@ -39,6 +39,12 @@ pub fn Desk.new(historical: web.Site, modern: web.Site, allowance: Size) -> Desk
 
 pub fn Desk.has_given_up_on_both(self) -> Bool { @historical.is_given_up and @modern.is_given_up }
 
+// The question has no answer, and only the spent allowance keeps it from getting one.
+pub spec fn Desk.cannot_afford(self, question: Question) -> Bool {
+  service = if question.dictionary == :historical { @historical } else { @modern }
+  @requests_left == 0 and not @answers.has(question) and not service.is_given_up
+}
+
 // Returns false if the question stays open, because the allowance is spent or no dictionary is
 // left. While one is left, the other's questions fail for free, so that the searches go on without
 // it.
@@ -48,6 +54,12 @@ pub fn Desk.ask(edit self, question: Question) -> Bool {
   claim Http.send.calls.size <= old @requests_left - @requests_left
   claim if (old @answers).has(question) { result and Http.send never called }
   claim result or old @requests_left == 0 or @has_given_up_on_both()
+  claim result or @cannot_afford(question) or @has_given_up_on_both()
+  claim every other: Question {
+    if (old self).cannot_afford(other) { @cannot_afford(other) }
+  }
+
+  claim if (old self).has_given_up_on_both() { @has_given_up_on_both() }
   claim result == @answers.has(question)
 
   // No other question is answered along the way.

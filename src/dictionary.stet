@@ -23,3 +23,7 @@ pub type Answer = entries(List<Entry>) | failed
 pub spec fn keeps(later: Map<Question, Answer>, earlier: Map<Question, Answer>) -> Bool {
   every question, answer in earlier { later.get(question) == answer }
 }
+
+pub spec fn has_failure(answers: Map<Question, Answer>) -> Bool {
+  any _, answer in answers { answer is :failed }
+}

@@ -74,6 +74,7 @@ type Inquiry {
 
 fn Inquiry.new(word: Text, answers: Map<Question, Answer>, policy: Policy) -> Inquiry {
   claim result.word == word and not result.ran_out
+  claim if result.has_met_failure() { dictionary.has_failure(answers) }
   claim result.is_thorough(answers, policy) and result.is_up_to_date()
 
   var inquiry = Inquiry { word, whole: Search.of_word(word, policy) }
@@ -85,6 +86,9 @@ fn Inquiry.advance(edit self, answers: Map<Question, Answer>, policy: Policy) {
   proved require @is_thorough(answers, policy)
   claim @word == old @word and @ran_out == old @ran_out
   claim @is_thorough(answers, policy) and @is_up_to_date()
+  claim if @has_met_failure() {
+    (old self).has_met_failure() or dictionary.has_failure(answers)
+  }
 
   @need = @whole.advance(answers, policy)
   @is_split_likelier = false
@@ -121,7 +125,8 @@ fn Inquiry.gloss(self, period: Period) -> Gloss {
   claim result.written == @word
   claim if result.finding is :compound(pieces) { compound.letters_of(pieces) == @word.bytes }
   claim result.finding.is_ranked(period) and result.finding.is_labeled_for(@word)
-  claim (result.unasked is not none) == (@ran_out and @need is not none)
+  claim result.unasked == if @ran_out { @need?.question } else { none }
+  claim if result.had_failure { @has_met_failure() or (@need is not none and not @ran_out) }
   claim if @need is not none { result.status() is not :found | :not_found }
   claim if @is_up_to_date() and result.status() == :not_found { @is_exhausted() }
 
@@ -168,8 +173,19 @@ pub fn gloss_all(words: [Text], policy: Policy, edit desk: Desk) -> List<Gloss> 
     }
   }
 
-  // Nothing is blamed on the allowance while some of it is left.
-  claim every gloss in result { gloss.unasked is none or desk.requests_left == 0 }
+  // Nothing is blamed on the allowance while some of it is left, or for a question that has an
+  // answer. Nothing is blamed on a dictionary unless one has failed.
+  claim every gloss in result {
+    if gloss.unasked is some(question) {
+      desk.requests_left == 0 and not desk.answers.has(question)
+    }
+  }
+
+  claim every gloss in result {
+    if gloss.had_failure {
+      dictionary.has_failure(desk.answers) or desk.has_given_up_on_both()
+    }
+  }
 
   var inquiries = words.map(word => Inquiry(word, desk.answers, policy))
   take_turns(edit inquiries, policy, edit desk)
@@ -187,24 +203,32 @@ pub fn gloss_all(words: [Text], policy: Policy, edit desk: Desk) -> List<Gloss> 
 
 // Goes on until no question is left that can be asked.
 fn take_turns(edit inquiries: List<Inquiry>, policy: Policy, edit desk: Desk) {
-  proved require every inquiry in inquiries { not inquiry.ran_out }
+  proved require every inquiry in inquiries { inquiry.is_fair_to(desk) }
   proved require all_are_sound(inquiries, desk.answers, policy)
   claim all_are_sound(inquiries, desk.answers, policy)
   claim Http.send.calls.size <= old desk.requests_left
   claim dictionary.keeps(desk.answers, old desk.answers)
   claim inquiries.size == old inquiries.size
   claim every at, inquiry in inquiries { inquiry.word == (old inquiries)[at].word }
-  claim every inquiry in inquiries { not inquiry.ran_out or desk.requests_left == 0 }
+  claim every inquiry in inquiries { inquiry.is_fair_to(desk) and inquiry.has_had_its_turns(desk) }
 
   var queue = Heap<Turn>()
   for word, inquiry in inquiries {
+    invariant every at in 0..word {
+      inquiries[at].need is none or any waiting in queue.items() { waiting.word == at }
+    }
+
     need = inquiry.need else continue
     queue.push(Turn { cost: need.cost, round: 0, word }, (a, b) => a < b)
   }
 
   while queue.pop((a, b) => a < b) is some(turn) {
     invariant Http.send.calls.size <= old desk.requests_left - desk.requests_left
-    invariant every inquiry in inquiries { not inquiry.ran_out or desk.requests_left == 0 }
+    invariant every inquiry in inquiries { inquiry.is_fair_to(desk) }
+    invariant every at, inquiry in inquiries {
+      inquiry.has_had_its_turns(desk) or any waiting in queue.items() { waiting.word == at }
+    }
+
     invariant all_are_sound(inquiries, desk.answers, policy)
 
     need = inquiries[turn.word].need else panic("only a word with a question waits for a turn")

@@ -29,7 +29,7 @@ pub type Lookup {
   claim every method { @form == old @form }
 
 pub fn Lookup.new(form: Form) -> Lookup {
-  claim result.form == form
+  claim result.form == form and not result.had_failure
   claim every answers: Map<Question, Answer> { result.is_thorough(answers) }
 
   var lookup = Lookup { form, visited: Set.of([form.text]) }
@@ -59,6 +59,7 @@ pub fn Lookup.advance(edit self, answers: Map<Question, Answer>) -> Need? {
   proved require @is_thorough(answers)
   claim @is_thorough(answers)
   claim @readings.size >= old @readings.size and (@had_failure or not old @had_failure)
+  claim if @had_failure { old @had_failure or dictionary.has_failure(answers) }
   claim result is not none
     or @had_failure
     or @readings.size > 0

@@ -148,3 +148,9 @@ proof fn ruled_out_is_absent(
 
   prove if search.is_ruled_out() and not search.had_failure() { search.scope.is_absent(answers) }
 }
+
+pub spec fn Splitter.has_met_failure(self) -> Bool {
+  @had_failure
+    or (any _, search in @searches { search.had_failure() })
+    or any _, found in @reached { found.search.had_failure() }
+}

@@ -79,3 +79,17 @@ spec fn Inquiry.is_exhausted(self) -> Bool {
     and not splitter.has_split()
     and not splitter.had_failure
 }
+
+spec fn Inquiry.has_met_failure(self) -> Bool {
+  @whole.had_failure() or (@splitter is some(splitter) and splitter.has_met_failure())
+}
+
+// It blames the allowance, or a dictionary, only if that's really to blame.
+spec fn Inquiry.is_fair_to(self, desk: Desk) -> Bool {
+  (if @ran_out { @need is some(need) and desk.cannot_afford(need.question) })
+    and (if @has_met_failure() { dictionary.has_failure(desk.answers) })
+}
+
+spec fn Inquiry.has_had_its_turns(self, desk: Desk) -> Bool {
+  @need is none or @ran_out or desk.has_given_up_on_both()
+}
