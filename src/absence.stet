@@ -71,6 +71,11 @@ pub spec fn Scope.is_absent(self, answers: Map<Question, Answer>) -> Bool {
   }
 }
 
+// The word as it's written is a dead end, unless it has no letters to look up.
+pub spec fn has_no_exact_entry(word: Text, answers: Map<Question, Answer>) -> Bool {
+  if key_with_letters(word) is some(key) { is_dead_end(key, answers) }
+}
+
 // `cuts` are the positions of the letters that begin two or more pieces, and then the word's end.
 pub spec fn is_split(cuts: [Int], letter_count: Int, policy: Policy) -> Bool {
   cuts.size >= 3
@@ -116,9 +121,14 @@ pub spec fn has_no_split(word: Text, policy: Policy, answers: Map<Question, Answ
   }
 }
 
-// These are optional only so that a proof needn't show that they don't run out of memory.
+// To a proof, these are none if they don't return, so it needn't show that they have enough memory.
 fn Scope.forms(self) -> Forms? {
   Forms(letter.unbroken_key(@written), @policy.rules, @end, @policy.max_cost)
+}
+
+pub fn key_with_letters(word: Text) -> Text? {
+  key = letter.unbroken_key(word)
+  if letter.letter_offsets(key).is_empty() { none } else { key }
 }
 
 fn letter_count(form: Text) -> Int? { letter.letter_offsets(form).size }

@@ -44,6 +44,14 @@ spec fn Finding.is_labeled_for(self, word: Text) -> Bool {
   }
 }
 
+spec fn Finding.begins_with_guess(self) -> Bool {
+  match self {
+    :meanings(readings) => readings.size == 0 or readings[0].form.changes.size > 0
+    :compound(_) => true
+    :nothing => false
+  }
+}
+
 // A word that's `unfinished` has a meaning, but a better one may have been missed.
 pub type Status = found | unfinished | not_found | skipped | unanswered
 
@@ -125,6 +133,10 @@ fn Inquiry.gloss(self, period: Period) -> Gloss {
   claim result.written == @word
   claim if result.finding is :compound(pieces) { compound.letters_of(pieces) == @word.bytes }
   claim result.finding.is_ranked(period) and result.finding.is_labeled_for(@word)
+  claim if @is_up_to_date() and result.finding.begins_with_guess() and not result.had_failure {
+    @has_passed_written_form()
+  }
+
   claim result.unasked == if @ran_out { @need?.question } else { none }
   claim if result.had_failure { @has_met_failure() or (@need is not none and not @ran_out) }
   claim if @need is not none { result.status() is not :found | :not_found }
@@ -164,6 +176,13 @@ pub fn gloss_all(words: [Text], policy: Policy, edit desk: Desk) -> List<Gloss> 
   // What's called exact is the written spelling, and any other form is called a guess.
   claim every gloss in result { gloss.finding.is_labeled_for(gloss.written) }
 
+  // Unless a dictionary failed, a guess or a split never takes the place of an exact entry.
+  claim every gloss in result {
+    if gloss.finding.begins_with_guess() and not gloss.had_failure {
+      absence.has_no_exact_entry(gloss.written, desk.answers)
+    }
+  }
+
   // A word is only called not found if both dictionaries answered for each of its forms, and for
   // all that those refer to, and had no meaning. The same goes for a piece of each way to split it.
   claim every gloss in result {
@@ -196,6 +215,12 @@ pub fn gloss_all(words: [Text], policy: Policy, edit desk: Desk) -> List<Gloss> 
     }
   } by {
     not_found_is_absent(inquiry, desk.answers, policy)
+  }
+
+  prove every inquiry in inquiries {
+    if inquiry.has_passed_written_form() { absence.has_no_exact_entry(inquiry.word, desk.answers) }
+  } by {
+    guess_hides_no_exact_entry(inquiry, desk.answers, policy)
   }
 
   inquiries.map(inquiry => inquiry.gloss(policy.period))

@@ -108,6 +108,9 @@ pub fn Search.is_ruled_out(self) -> Bool { @is_out_of_forms and not @has_meaning
 
 // Returns the cost of the first form that had a meaning, or else of the latest that was tried.
 pub fn Search.least_cost(self) -> Int {
+  claim if @lookups.size == 0 or @has_exact_meaning() { result == 0 }
+  claim if @lookups.size == 1 { result == @lookups[0].form.cost }
+
   var cost = 0
   for lookup in @lookups {
     cost = lookup.form.cost
@@ -136,6 +139,7 @@ pub fn Search.loose_ends(self) -> List<Text> {
 pub fn Search.readings(self, period: Period) -> List<Reading> {
   claim ranking.is_ranked(result, period)
   claim ranking.is_labeled_for(result, @written)
+  claim if @has_exact_meaning() { result.first() is some(best) and best.form.changes.size == 0 }
 
   // No meaning is lost, or shown as less likely than it is.
   claim every lookup in @lookups {

@@ -6,10 +6,12 @@ spec fn Inquiry.is_thorough(self, answers: Map<Question, Answer>, policy: Policy
     and (if @splitter is some(splitter) { splitter.is_thorough(answers, policy) })
 }
 
-// It needs an answer, or has found something, or else its searches have come to their ends.
+// A split is only preferred once the whole word has got past its written form. And it needs an
+// answer, or has found something, or else its searches have come to their ends.
 spec fn Inquiry.is_up_to_date(self) -> Bool {
   opaque
 
+  if @is_split_likelier and @whole.least_cost() <= 0 and not @whole.is_ruled_out() { return false }
   if @need is not none { return true }
   if @is_split_likelier { return @splitter is some(splitter) and splitter.has_split() }
   @whole.has_meaning()
@@ -92,4 +94,26 @@ spec fn Inquiry.is_fair_to(self, desk: Desk) -> Bool {
 
 spec fn Inquiry.has_had_its_turns(self, desk: Desk) -> Bool {
   @need is none or @ran_out or desk.has_given_up_on_both()
+}
+
+// Its search for the whole word has got past the written form, with no meaning for that and no
+// failure.
+spec fn Inquiry.has_passed_written_form(self) -> Bool {
+  opaque
+
+  not @whole.had_failure()
+    and (@whole.least_cost() > 0
+      or @whole.is_ruled_out()
+      or (@whole.has_meaning() and not @whole.has_exact_meaning()))
+}
+
+proof fn guess_hides_no_exact_entry(
+  inquiry: Inquiry,
+  answers: Map<Question, Answer>,
+  policy: Policy,
+) {
+  require inquiry.is_thorough(answers, policy), inquiry.has_passed_written_form()
+  claim absence.has_no_exact_entry(inquiry.word, answers)
+
+  search.misses_no_exact_entry(inquiry.whole, answers)
 }
