@@ -1,5 +1,5 @@
-// What the dictionaries have to have answered before a word may be called not found. Only claims
-// use these definitions.
+// What the dictionaries have to have answered before a word may be called not found, or be glossed
+// by a guess. Only claims use these definitions, so keep them apart from the code that they judge.
 part proofs/absence
 
 import unicode

@@ -44,6 +44,7 @@ spec fn Finding.is_labeled_for(self, word: Text) -> Bool {
   }
 }
 
+// It has found something, but what it shows first isn't an exact entry for the whole word.
 spec fn Finding.begins_with_guess(self) -> Bool {
   match self {
     :meanings(readings) => readings.size == 0 or readings[0].form.changes.size > 0

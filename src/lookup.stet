@@ -66,8 +66,6 @@ pub fn Lookup.advance(edit self, answers: Map<Question, Answer>) -> Need? {
     or absence.is_dead_end(@form.text, answers)
 
   loop {
-    invariant @is_thorough(answers)
-
     step = try @steps.first()
 
     // Each reference adds to the cost, so that a long chain can't hold up the other words.
@@ -75,9 +73,6 @@ pub fn Lookup.advance(edit self, answers: Map<Question, Answer>) -> Need? {
       else return Need { question: step.question, cost: @form.cost + step.references.size }
     spec before = self
     _ = @steps.pop_front()
-    prove every question: Question {
-      if before.is_waiting_for(question) { question == step.question or @is_waiting_for(question) }
-    }
 
     match answer {
       :entries(entries) => @read_all(entries, step)
@@ -85,9 +80,6 @@ pub fn Lookup.advance(edit self, answers: Map<Question, Answer>) -> Need? {
     }
 
     proof absence.stays_fruitless(before.visited, @visited, answers)
-    prove @had_failure
-      or @readings.size > 0
-      or absence.is_fruitless(step.question, @visited, answers)
   }
 }
 
@@ -96,12 +88,7 @@ fn Lookup.read_all(edit self, entries: [Entry], step: Step) {
   claim @readings.size > 0 or every entry in entries { absence.is_bare(entry, @visited) }
   claim @has_only_grown(old self)
 
-  for at, entry in entries {
-    invariant @readings.size > 0 or every done in entries[..at] { absence.is_bare(done, @visited) }
-    invariant @has_only_grown(old self)
-
-    @read(entry, step)
-  }
+  for entry in entries { @read(entry, step) }
 }
 
 fn Lookup.read(edit self, entry: Entry, step: Step) {

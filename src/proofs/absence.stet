@@ -1,14 +1,5 @@
 part of absence
 
-pub proof fn stays_dead_end(
-  form: Text,
-  earlier: Map<Question, Answer>,
-  later: Map<Question, Answer>,
-) {
-  require dictionary.keeps(later, earlier)
-  claim if is_dead_end(form, earlier) { is_dead_end(form, later) }
-}
-
 pub proof fn stays_fruitless(fewer: Set<Text>, more: Set<Text>, answers: Map<Question, Answer>) {
   require every form in fewer { more.has(form) }
   claim every question: Question {
@@ -31,7 +22,5 @@ pub proof fn piece_stays_absent(
 
   prove every form: Text {
     if is_dead_end(form, earlier) { is_dead_end(form, later) }
-  } by {
-    stays_dead_end(form, earlier, later)
   }
 }

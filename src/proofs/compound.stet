@@ -4,6 +4,7 @@ pub spec fn Splitter.has_split(self) -> Bool { @reached.has(@word.size) }
 
 pub spec fn Splitter.is_idle(self) -> Bool { @queue.size == 0 }
 
+// Until it meets a split or a failure, it has passed over no piece that could be part of one.
 pub spec fn Splitter.is_thorough(self, answers: Map<Question, Answer>, policy: Policy) -> Bool {
   opaque
 
@@ -128,7 +129,6 @@ proof fn gets_past_known_pieces(
 
   if count > 0 {
     gets_past_known_pieces(splitter, cuts, count - 1, answers, policy)
-    prove is_piece(cuts[count - 1], cuts[count], splitter.offsets.size - 1, policy)
   }
 }
 
@@ -145,8 +145,6 @@ proof fn ruled_out_is_absent(
   claim if search.is_ruled_out() and not search.had_failure() {
     absence.is_piece_absent(word, start, end, policy, answers)
   }
-
-  prove if search.is_ruled_out() and not search.had_failure() { search.scope.is_absent(answers) }
 }
 
 pub spec fn Splitter.has_met_failure(self) -> Bool {

@@ -15,7 +15,8 @@ spec fn Forms.gives_within(self, text: Text, count: Int) -> Bool {
     and (form.text == text or rest.gives_within(text, count - 1))
 }
 
-pub fn Forms.split_first(self) -> (Form, Forms)? {
+// A claim can't call `next`, which edits its argument.
+fn Forms.split_first(self) -> (Form, Forms)? {
   var rest = self
   form = try rest.next()
   (form, rest)

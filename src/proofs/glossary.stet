@@ -6,8 +6,8 @@ spec fn Inquiry.is_thorough(self, answers: Map<Question, Answer>, policy: Policy
     and (if @splitter is some(splitter) { splitter.is_thorough(answers, policy) })
 }
 
-// A split is only preferred once the whole word has got past its written form. And it needs an
-// answer, or has found something, or else its searches have come to their ends.
+// After `advance`, an inquiry needs an answer, or has found something, or has ended both of its
+// searches. It only prefers a split once the whole word's search has got past the written form.
 spec fn Inquiry.is_up_to_date(self) -> Bool {
   opaque
 
@@ -114,6 +114,4 @@ proof fn guess_hides_no_exact_entry(
 ) {
   require inquiry.is_thorough(answers, policy), inquiry.has_passed_written_form()
   claim absence.has_no_exact_entry(inquiry.word, answers)
-
-  search.misses_no_exact_entry(inquiry.whole, answers)
 }

@@ -48,15 +48,5 @@ pub proof fn stays_thorough(
   if search.lookups.last() is some(last) { lookup.stays_thorough(last, earlier, later) }
   prove every form: Text {
     if absence.is_dead_end(form, earlier) { absence.is_dead_end(form, later) }
-  } by {
-    absence.stays_dead_end(form, earlier, later)
   }
-}
-
-pub proof fn misses_no_exact_entry(search: Search, answers: Map<Question, Answer>) {
-  require search.is_thorough(answers), search.scope.min_letters == 1, not search.had_failure()
-  require search.least_cost() > 0
-    or search.is_ruled_out()
-    or (search.has_meaning() and not search.has_exact_meaning())
-  claim absence.has_no_exact_entry(search.written, answers)
 }
