@@ -72,24 +72,51 @@ lower case and NFC, and has to be matched whatever the headword's case. `senses`
 
 ## What's proved, and what's only tested
 
-Proved:
+Proved, of the glosses that are handed to the printer:
 
-- A run makes no more HTTP calls than the allowance, counting retries, and a question whose answer
-  is already held is never sent again.
 - The letter's lines are read unaltered, and each word's gloss carries the spelling it was given.
 - A compound's pieces, put together, are exactly that spelling.
-- Ranking puts every exact entry above every guess, and loses no meaning. Within each of the two,
-  the period's meanings come first, and those dated to another time come last.
-- A word with a question still open isn't counted as not found, and none is counted as skipped
-  while any of the allowance is left.
+- A word's meanings, and each piece's, have every exact entry above every guess. Within each of the
+  two, the period's meanings come first, and those dated to another time come last. Ranking loses no
+  meaning that was found.
+- A meaning is called exact just when it was reached from the word or the piece as it's written, and
+  any other is called a guess.
+- Unless a dictionary failed for that word, a guess or a compound only comes first if neither
+  dictionary has a meaning for the word as it's written, or for anything that it refers to.
+- A word is only called not found if both dictionaries answered, with no meaning, for the word as
+  it's written, for each form that was proposed for it, and for all that those refer to. And however
+  it's split, the same goes for one of the pieces.
+- A word is only called skipped if the allowance is spent and the question that it names has no
+  answer. None is called unanswered unless a dictionary has failed or both were given up on.
 
-Only tested:
+Proved, of the requests:
 
-- Dividing lines into words, reading rules and replies, and printing the glosses and their ranking.
-- That every form, reference and split is tried before a word is called not found, that the
-  likeliest go first, and that the cheapest reading is found. These are compared with slow models.
-- That a failing dictionary never makes a word "not found", and that the HTTP client doesn't resend
-  a call by itself.
+- A run makes no more HTTP calls than the allowance, counting retries.
+- An answer is never forgotten or replaced, and a question that has one is never sent again.
 
-Indexes and sums are checked at run time. So are the limits in package.stet, under which the program
-can't write to any file, or reach any host but the two dictionaries.
+Those proofs stop at these jobs, which are only tested:
+
+- **Dividing lines into words,** joining those that are broken across lines, finding where a letter
+  begins, and evening out capitals, the long s and accents. Drawn letters check that no letter is
+  lost.
+- **Proposing forms.** That the rules yield every form, at its least cost, is compared with a slow
+  model.
+- **Reading rules and replies.** That a bad reply counts as a failure, and that an entry with
+  another headword is ignored, are tested on examples. A test also checks that the HTTP client
+  doesn't resend a call by itself.
+- **Printing.** Drawn glossaries are read back for every line, word, meaning and list. Whole runs
+  check the lists and the exit code against what the dictionaries were really asked.
+
+These are only tested too, mostly against a slow model of whole searches:
+
+- That every word is looked up as it's written before any guess, and that the likeliest go first.
+- When guessing stops, which meanings are shown and by what route, and their order within the groups
+  above.
+- That the cheapest reading or split is found, and that every search comes to an end.
+
+Indexes and sums are checked at run time, and the proofs say nothing of a run that panics. The limits
+in package.stet are checked at run time too. Under them, the program can't write to any file, or
+reach any host but the two dictionaries.
+
+The main claims are on `gloss_all` in src/glossary.stet. src/absence.stet defines what "not found"
+takes, and src/proofs/ has the lemmas.
