@@ -71,6 +71,18 @@ test "half a split is never shown, and makes the word skipped" {
   }
 }
 
+test "a whole word's meaning is shown if the allowance ends while a likelier split is tried" {
+  shelf = Shelf { modern: [entry("Torheit", "folly")] }
+  gloss = shelf.run("Thorheit Torheit", policy_of("spelling th t 4"), each(4..8)).glosses[0]
+  expect gloss.status() == :unfinished
+  expect gloss.finding is :meanings([reading]) and reading.sense.meaning == "folly"
+}
+
+test "a split is shown if the allowance ends while a likelier whole form is tried" {
+  gloss = nouns().run("Haus Thür Hausthür", policy_of("spelling th t 4"), each(12, 13)).glosses[2]
+  expect gloss.status() == :unfinished and gloss.split() == "Haus=Haus thür=Tür"
+}
+
 test "a word isn't called not found if a question about a piece failed" {
   run = nouns().run("Hausthür", old_spelling(), refused: ["modern haus"])
   expect run.glosses[0].status() == :unanswered
