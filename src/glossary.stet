@@ -138,6 +138,10 @@ fn Inquiry.gloss(self, period: Period) -> Gloss {
     @has_passed_written_form()
   }
 
+  // However its searches end, a word has a gloss if either of them has found one.
+  claim (result.finding is not :nothing)
+    == (@whole.has_meaning() or (@splitter is some(splitter) and splitter.has_split()))
+
   claim result.unasked == if @ran_out { @need?.question } else { none }
   claim if result.had_failure { @has_met_failure() or (@need is not none and not @ran_out) }
   claim if @need is not none { result.status() is not :found | :not_found }
