@@ -38,6 +38,7 @@
   names them, and the search goes on.
 - A word is shown as a compound only if that's cheaper than every whole form with a meaning. Only
   one split is shown: the first found of the cheapest. `--max-cost` applies to each piece by itself.
+- A search that's cut short shows the best that it has found, whole or split, as unfinished.
 - If a piece's meanings are all from another time, guessing at it goes on once the rest of its split
   has been found. A guess then waits its turn at what the split would cost with it.
 - Blank lines are left out but counted. A spelling that was glossed before points back to that line.

@@ -118,11 +118,13 @@ fn Inquiry.beats_whole_word(self, cost: Int) -> Bool {
   cost < @whole.least_cost() or @whole.is_ruled_out()
 }
 
+// If the likelier search was cut short with nothing to show, the other one's finding still counts.
 fn Inquiry.finding(self, period: Period) -> Finding {
   claim result.is_labeled_for(@word)
 
-  if @is_split_likelier and @splitter is some(splitter) {
-    return if splitter.pieces(period) is some(pieces) { :compound(pieces) } else { :nothing }
+  prefers_split = @is_split_likelier or not @whole.has_meaning()
+  if prefers_split and @splitter is some(splitter) and splitter.pieces(period) is some(pieces) {
+    return :compound(pieces)
   }
 
   if @whole.has_meaning() { :meanings(@whole.readings(period)) } else { :nothing }

@@ -76,11 +76,13 @@ pub fn Search.advance(edit self, answers: Map<Question, Answer>, policy: Policy)
 
   claim result is not none or @has_meaning() or @is_ruled_out()
   claim if (old self).has_meaning() { @has_meaning() }
+  claim if (old self).had_failure() { @had_failure() }
   claim if @had_failure() { (old self).had_failure() or dictionary.has_failure(answers) }
 
   loop {
     invariant @is_thorough(answers)
     invariant if (old self).has_meaning() { @has_meaning() }
+    invariant if (old self).had_failure() { @had_failure() }
     invariant if @had_failure() { (old self).had_failure() or dictionary.has_failure(answers) }
 
     if edit @lookups.last() is some(lookup) {

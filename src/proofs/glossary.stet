@@ -1,17 +1,18 @@
 part of glossary
 
+// Both of its searches are thorough, and it only tries splits if the written form led nowhere.
 spec fn Inquiry.is_thorough(self, answers: Map<Question, Answer>, policy: Policy) -> Bool {
   identical(@whole.scope, absence.word_scope(@word, policy))
     and @whole.is_thorough(answers)
     and (if @splitter is some(splitter) { splitter.is_thorough(answers, policy) })
+    and (@splitter is none or @whole.had_failure() or absence.has_no_exact_entry(@word, answers))
 }
 
 // After `advance`, an inquiry needs an answer, or has found something, or has ended both of its
-// searches. It only prefers a split once the whole word's search has got past the written form.
+// searches.
 spec fn Inquiry.is_up_to_date(self) -> Bool {
   opaque
 
-  if @is_split_likelier and @whole.least_cost() <= 0 and not @whole.is_ruled_out() { return false }
   if @need is not none { return true }
   if @is_split_likelier { return @splitter is some(splitter) and splitter.has_split() }
   @whole.has_meaning()
@@ -102,9 +103,7 @@ spec fn Inquiry.has_passed_written_form(self) -> Bool {
   opaque
 
   not @whole.had_failure()
-    and (@whole.least_cost() > 0
-      or @whole.is_ruled_out()
-      or (@whole.has_meaning() and not @whole.has_exact_meaning()))
+    and (@splitter is not none or (@whole.has_meaning() and not @whole.has_exact_meaning()))
 }
 
 proof fn guess_hides_no_exact_entry(
