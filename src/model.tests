@@ -287,6 +287,20 @@ test "a smaller allowance only cuts the search short, and never changes a verdic
   }
 }
 
+test "a run that's cut short shows all that a fresh search would make of the answers it paid for" (
+  drafts: [Draft; 8],
+  words: [Syllable; 4],
+) {
+  // Splits come before respellings, whose answers then arrive through the modern words.
+  splits_first = Policy { ..policy_of("spelling th t 4\nending s - 1"), min_piece: 1 }
+  spellings = words.flat_map(word => ["{word.text}", word.text.replace("th", "t")])
+  for allowance in 0..24 {
+    short = shelf_of(drafts).run(spellings.join(" "), splits_first, allowance)
+    var desk = short.desk
+    expect short.glosses == glossary.gloss_all(spellings, splits_first, edit desk)
+  }
+}
+
 test "a failed request never turns a word into one that's not found" (
   drafts: [Draft; 8],
   word: Word,

@@ -48,7 +48,7 @@ Servers is Http {
   }
 }
 
-pub data Run { glosses: List<Gloss>, asked: List<Text> }
+pub data Run { glosses: List<Gloss>, asked: List<Text>, desk: Desk }
 
 pub fn Shelf.run(
   self,
@@ -64,5 +64,5 @@ pub fn Shelf.run(
     glossary.gloss_all(words.words().map(word => "{word}"), policy, edit desk)
   }
 
-  Run { glosses, asked: servers.asked }
+  Run { glosses, asked: servers.asked, desk }
 }
