@@ -267,14 +267,13 @@ fn take_turns(edit inquiries: List<Inquiry>, policy: Policy, edit desk: Desk) {
     spec earlier = desk.answers
     is_answered = desk.ask(need.question)
     proof all_stay_sound(inquiries, policy, earlier, desk.answers)
-    if not is_answered {
-      inquiries[turn.word].ran_out = not desk.has_given_up_on_both()
-      continue
-    }
 
+    // Even if its question stays open, it can use the answers that other words got while it waited.
     edit inquiry = inquiries[turn.word]
     inquiry.advance(desk.answers, policy)
-    if inquiry.need is some(next) {
+    is_stuck = not is_answered and inquiry.need == need
+    inquiry.ran_out = is_stuck and not desk.has_given_up_on_both()
+    if not is_stuck and inquiry.need is some(next) {
       queue.push(Turn { ..turn, cost: next.cost, round: turn.round + 1 }, (a, b) => a < b)
     }
   }
