@@ -45,6 +45,11 @@ test "equally likely forms are all tried, and less likely ones aren't" {
   expect shelf.run("Cur", policy).glosses[0].meanings() == ["to the", "cure"]
 }
 
+test "a respelled letter is joined with its accent before it's looked up" {
+  run = Shelf { modern: [entry("über", "over")] }.run("v\u{308}ber", policy_of("spelling v u 1"))
+  expect run.glosses[0].meanings() == ["over"]
+}
+
 test "a word is skipped until its very last question has been answered" {
   allowance = each(0..=5)
   run = Shelf {}.run("Thal", old_spelling(), allowance)
