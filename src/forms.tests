@@ -1,3 +1,6 @@
+import unicode
+import ./letter
+
 fn listed(word: Str, rules_text: Str, end: Kind = :ending, max_cost: Int? = none) -> Text {
   forms = Forms(word, rules.parse(rules_text), end, max_cost)
   forms.map(form => "{form.text} {form.cost}").join(", ")
@@ -69,19 +72,8 @@ fn all_respellings(word: Str, all_rules: [Rule]) -> List<(Text, Int)> {
   ways
 }
 
-test "the forms are the model's, each at its least cost" (drafts: Drafts, letters: [Letters; 3]) {
-  word = letters.map(each => each.text).join("")
-  all_rules = drafts
-    // The parser refuses these.
-    .filter(draft => draft.kind != :spelling or draft.from != :nothing)
-    .map(draft => Rule {
-      kind: draft.kind,
-      from: draft.from.text,
-      to: draft.to.text,
-      cost: draft.cost,
-    })
-
-  var ways = all_respellings(word, all_rules)
+fn expect_model_forms(word: Str, all_rules: [Rule]) {
+  var ways = all_respellings(word, all_rules).map(((text, cost)) => (unicode.nfc(text), cost))
   for (text, cost) in copy ways {
     for rule in all_rules {
       if rule.kind == :ending and text.strip_suffix(rule.from) is some(stem) {
@@ -100,4 +92,45 @@ test "the forms are the model's, each at its least cost" (drafts: Drafts, letter
   expect Map.of(forms, form => (form.text, form.cost)) == least
   expect forms.map(form => form.cost).is_sorted()
   expect forms.all(form => form.cost == form.changes.sum(rule => rule.cost))
+
+  // Any other form could never match a headword.
+  expect forms.all(form => letter.key(form.text) == form.text)
+}
+
+test "the forms are the model's, each at its least cost" (drafts: Drafts, letters: [Letters; 3]) {
+  word = letters.map(each => each.text).join("")
+  all_rules = drafts
+    // The parser refuses these.
+    .filter(draft => draft.kind != :spelling or draft.from != :nothing)
+    .map(draft => Rule {
+      kind: draft.kind,
+      from: draft.from.text,
+      to: draft.to.text,
+      cost: draft.cost,
+    })
+
+  expect_model_forms(word, all_rules)
+}
+
+// Unicode has a single character for some of these letters with some of these accents.
+type Base = u | v | y
+
+table Accent | text: Str {
+  bare       | ""
+  dots       | "\u{308}"
+  bar        | "\u{304}"
+  small_e    | "\u{364}"
+}
+
+type Accented { base: Base, accent: Accent }
+
+fn Accented.text(self) -> Text { "{@base.name}{@accent.text}" }
+
+test "the forms are the model's, whichever accents the respelled letters have" (
+  letters: [Accented; 3],
+  ending: Accented,
+) {
+  rules_text = "spelling v u 1\nspelling u v 1\nspelling y - 2\nending {ending.text()} e 1"
+  word = letter.key(letters.map(each => each.text()).join(""))
+  expect_model_forms(word, rules.parse(rules_text))
 }
