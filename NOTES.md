@@ -27,6 +27,8 @@
   the word "und", "oder" or "u" (as in "u.").
 - Capitals, the long s and the way that an accent was typed don't stop an entry from being exact.
   Any other difference, such as ß for ss or uͤ for ü, takes a rule.
+- A rule for a plain letter leaves ü or é alone. It does apply under an accent that Unicode can't
+  join to that letter, and keeps the accent, so v → u turns v̈ into ü.
 - An entry whose headword isn't the form that was asked about is ignored.
 - Guessing stops at the first form with a meaning that's undated or of the period, once the other
   forms of the same cost have been tried.

@@ -2,6 +2,7 @@
 // many, so each is only made when it's wanted.
 part proofs/forms
 
+import unicode
 import ./rules { Kind, Rule }
 
 // `changes` are the rules that made the form, in order, and `cost` is their total.
@@ -13,8 +14,13 @@ pub spec fn Form.is_labeled_for(self, key: Text) -> Bool {
 }
 
 // A form that only spelling rules have made. No letter is respelled twice, which keeps the forms
-// finite, so further rules apply from the offset `untouched` on.
-type Respelling { form: Form, untouched: Int }
+// finite, so further ones apply to `spliced` from the offset `untouched` on. That's the form's text
+// before NFC, which may join a new letter with the old one's accent, and so shift the offsets.
+type Respelling { form: Form, spliced: Text, untouched: Int }
+
+fn Respelling.text_for(self, rule: Rule) -> Str {
+  if rule.kind == :spelling { @spliced } else { @form.text }
+}
 
 // A form that hasn't been made yet: a rule, to be applied at an offset of an earlier respelling.
 // `parent` and `rule` are positions in their lists.
@@ -62,7 +68,7 @@ pub Forms is Iterator {
     if not @is_started {
       @is_started = true
       written = Form { text: @key }
-      @propose_from(Respelling { form: written, untouched: 0 })
+      @propose_from(Respelling { form: written, spliced: @key, untouched: 0 })
       if not @key.is_empty() { return written }
     }
 
@@ -78,23 +84,28 @@ pub Forms is Iterator {
 
 fn Forms.make_cheapest(edit self) -> Form? {
   proposal = try @proposals.pop((a, b) => a < b)
-  parent = @respellings[proposal.parent].form
+  parent = @respellings[proposal.parent]
   rule = @rules[proposal.rule]
-  front = parent.text[..proposal.offset] + rule.to
+  text = parent.text_for(rule)
+  front = text[..proposal.offset] + rule.to
+  spliced = front + text[proposal.offset + rule.from.size..]
   form = Form {
-    text: front + parent.text[proposal.offset + rule.from.size..],
-    changes: parent.changes + [rule],
+    text: unicode.nfc(spliced),
+    changes: parent.form.changes + [rule],
     cost: proposal.cost,
   }
 
-  if rule.kind == :spelling { @propose_from(Respelling { form, untouched: front.size }) }
+  if rule.kind == :spelling {
+    @propose_from(Respelling { form, spliced, untouched: front.size })
+  }
+
   form
 }
 
 fn Forms.propose_from(edit self, take respelling: Respelling) {
   require respelling.form.cost >= 0
 
-  text = respelling.form.text
+  text = respelling.spliced
 
   // An earlier way to this text cost no more, so this one only helps if it leaves more to respell.
   if @least_untouched.get(text) is some(least) and least <= respelling.untouched { return }
@@ -113,7 +124,7 @@ fn Forms.propose_from(edit self, take respelling: Respelling) {
 }
 
 fn Respelling.offsets_for(self, rule: Rule) -> List<Int> {
-  text = @form.text
+  text = @text_for(rule)
   var offsets = List<Int>()
   match rule.kind {
     :spelling => for offset in @untouched..text.size {
