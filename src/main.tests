@@ -187,6 +187,14 @@ test "a busy dictionary gets the pause that it asks for, and the retry is counte
   })
 }
 
+test "a pause that's asked for after the retry holds for the next question" {
+  with_tool(() => {
+    for _ in 0..2 { Peers.fail_next(busy(20)) }
+    expect run_on("Gift Base").exit_code == 3
+    expect Peers.request_times[2] - Peers.request_times[1] >= 20s
+  })
+}
+
 test "a dictionary that asks for an hour's pause isn't asked again" {
   with_tool(() => {
     Peers.fail_next(busy(3600))
