@@ -47,3 +47,45 @@ test "a reply that can't be trusted is a failure, and never an absence" {
   )
   expect answer_to(reply) == :failed
 }
+
+// ## Pauses
+
+table Mood  | status: u16 | retry_after: Int? {
+  willing   | 200         | none
+  busy      | 429         | 20
+  down      | 503         | 60
+  away      | 429         | 61
+  broken    | 500         | none
+  unwilling | 403         | none
+}
+
+// Answers in each mood in turn, and fails the test if a host is called during its pause.
+type MoodyServers { moods: List<Mood>, paused_until: Map<Text, MonotonicTime> = Map() }
+
+MoodyServers is Http {
+  forward send_listed, send_public, count_try, new_call, read, write, finish, close, socket_headers
+  forward accept_socket, run_socket, receive, send_message, unsent_bytes, wait_until_sent
+  forward close_socket, wait_to_retry
+
+  fn send(edit self, url: Url, _via: web.Route, _request: web.Request) -> Http.send {
+    host = Str(url).cut('.').0
+    if @paused_until.get(host) is some(end) { expect Clock.monotonic() >= end }
+
+    mood = @moods.pop() else :willing
+    seconds = mood.retry_after else return :ok(web.reply(mood.status, no_entries))
+    @paused_until[host] = Clock.monotonic() + Duration.from_seconds(seconds)
+    :ok(web.reply(mood.status, headers: [("retry-after", "{seconds}")]))
+  }
+}
+
+test "however the dictionaries answer, neither is called during a pause that it asked for" (
+  moods: List<Mood>,
+  asked: [Dictionary; 8],
+) {
+  var desk = desk_with(16)
+  with Http = MoodyServers { moods } {
+    for at, dictionary in asked {
+      expect desk.ask(Question { dictionary, form: "{at}" }) or desk.has_given_up_on_both()
+    }
+  }
+}
