@@ -45,7 +45,8 @@
   has been found. A guess then waits its turn at what the split would cost with it.
 - Blank lines are left out but counted. A spelling that was glossed before points back to that line.
 - A request has 10 s. If it gets no reply, or a 408, 429 or 5xx, it's sent once more, after 1 s or
-  the Retry-After. Every attempt comes out of the allowance, even one that couldn't connect.
+  the Retry-After. If that fails in the same way, the dictionary's next question waits likewise.
+  Every attempt comes out of the allowance, even one that couldn't connect.
 - A dictionary is given up on after three failed questions in a row, or if it asks for a pause of
   over a minute. The run goes on with the other.
 - A word that met both a failure and the allowance's end is listed as skipped, and its gloss gives

@@ -13,7 +13,12 @@ const retry_pause: Duration = 1s
 const longest_pause: Duration = 1m
 const max_failures_in_a_row = 3
 
-type Service { site: web.Site, failures_in_a_row: Int = 0, is_given_up: Bool = false }
+type Service {
+  site: web.Site,
+  paused_until: MonotonicTime = MonotonicTime.distant_past(),
+  failures_in_a_row: Int = 0,
+  is_given_up: Bool = false,
+}
 
 pub type Desk {
   historical: Service,
@@ -86,7 +91,7 @@ pub fn Desk.ask(edit self, question: Question) -> Bool {
 type Trouble { reason: Text, retry_after: Duration? = none }
 
 fn Service.look_up(edit self, form: Str, edit requests_left: Size) -> List<Entry> {
-  entries = fetch_with_retry(@site, form, edit requests_left) catch trouble {
+  entries = @fetch_with_retry(form, edit requests_left) catch trouble {
     @failures_in_a_row += 1
     @is_given_up = @failures_in_a_row >= max_failures_in_a_row
       or (trouble.retry_after is some(pause) and pause > longest_pause)
@@ -97,12 +102,24 @@ fn Service.look_up(edit self, form: Str, edit requests_left: Size) -> List<Entry
   entries
 }
 
-fn fetch_with_retry(site: web.Site, form: Str, edit requests_left: Size) -> List<Entry> {
-  fetch(site, form, edit requests_left) catch trouble {
+fn Service.fetch_with_retry(edit self, form: Str, edit requests_left: Size) -> List<Entry> {
+  @fetch_after_pause(form, edit requests_left) catch trouble {
     pause = trouble.retry_after else fail trouble
     if pause > longest_pause or requests_left == 0 { fail trouble }
-    if tasks.sleep(pause) is not :woke { fail trouble }
-    fetch(site, form, edit requests_left)
+    @fetch_after_pause(form, edit requests_left)
+  }
+}
+
+// A pause holds for the dictionary's next request, whether that's a retry or a new question.
+fn Service.fetch_after_pause(edit self, form: Str, edit requests_left: Size) -> List<Entry> {
+  wait = @paused_until - Clock.monotonic()
+  if wait > 0s and tasks.sleep(wait) is not :woke {
+    fail Trouble { reason: "the wait for it was interrupted" }
+  }
+
+  fetch(@site, form, edit requests_left) catch trouble {
+    if trouble.retry_after is some(pause) { @paused_until = Clock.monotonic() + pause }
+    fail trouble
   }
 }
 
