@@ -130,6 +130,14 @@ test "a broken word is looked up whole, and both lines stay as they were" {
   })
 }
 
+test "files whose lines end with a carriage return are read line by line" {
+  with_tool(() => {
+    write_file("rules", "# Mine\rspelling th t 1\r")
+    output = run_on("Gift\rThür\r").stdout
+    expect output.contains("Line 2: Thür\n  Thür\n    1. door")
+  })
+}
+
 test "--max-cost rules out unlikely forms" {
   with_tool(() => {
     expect run_on("Thüre", "--max-cost 2").stdout.contains("Thüre: not found")
