@@ -334,3 +334,26 @@ test "the lists at the end agree with what the dictionaries were really asked" (
     for heading, expected in open { expect listed(run.stdout, heading) == expected }
   })
 }
+
+table LineEnd         | text: Str {
+  cr_lf               | "\r\n"
+  cr                  | "\r"
+  vertical_tab        | "\u{b}"
+  next_line           | "\u{85}"
+  line_separator      | "\u{2028}"
+  paragraph_separator | "\u{2029}"
+}
+
+test "the glossary is the same however an editor ended the files' lines" (
+  drawn: DrawnLines,
+  end: LineEnd,
+) {
+  text = drawn.map(([a, b]) => "{a.typed}\n\n{b.typed}\n").join("")
+  rules_text = "# Mine\nspelling th t 1  # Thür\n\nending e - 2\n"
+  with_tool(() => {
+    write_file("rules", rules_text)
+    expected = run_on(text)
+    write_file("rules", rules_text.replace("\n", end.text))
+    expect expected.exit_code == 0 and run_on(text.replace("\n", end.text)) == expected
+  })
+}
