@@ -20,6 +20,8 @@
 7. Among exact entries, and among guesses, meanings dated to my letter's period come first.
 
 ## Other rules
+- In the letter and the rules, a line ends with LF, CR LF, CR, a vertical tab, NEL, or Unicode's
+  line or paragraph separator.
 - A word is a run of letters, with any apostrophe or soft hyphen inside it. Anything else ends it,
   including an editor's brackets and a hyphen within a line.
 - A word that's broken at a line's end by -, =, ¬ or ⸗ is glossed whole under its first line, with

@@ -6,12 +6,21 @@ pub data Line { text: Text, words: List<Text> }
 
 pub fn parse(text: Str) -> List<Line> {
   // Every line is kept as it was written, and in its place.
-  claim result.size == text.lines().size
-  claim every at, line in result { line.text == text.lines()[at] }
+  claim result.size == lines_of(text).size
+  claim every at, line in result { line.text == lines_of(text)[at] }
 
-  lines = text.lines()
+  lines = lines_of(text)
   words = words_by_line(lines)
   List.filled_by(lines.size, at => Line { text: lines[at], words: words[at] })
+}
+
+// Word processors save these in place of a line feed. CR LF has to come before CR.
+const other_line_ends: [Str] = ["\r\n", "\r", "\u{b}", "\u{85}", "\u{2028}", "\u{2029}"]
+
+pub fn lines_of(text: Str) -> List<Text> {
+  var plain: Text = text
+  for end in other_line_ends { plain = plain.replace(end, "\n") }
+  plain.lines().map(line => "{line}")
 }
 
 const break_marks: [Str] = ["-", "=", "¬", "⸗", "‐", "\u{ad}"]

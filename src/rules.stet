@@ -39,7 +39,7 @@ pub data BadLine { number: Int, problem: Problem }
 
 pub fn parse(text: Str) -> List<Rule> {
   var rules = List<Rule>()
-  for at, line in text.lines() {
+  for at, line in letter.lines_of(text) {
     fields = line.cut('#').0.words().list()
     if fields.is_empty() { continue }
     rules.push(parse_rule(fields) catch problem { fail BadLine { number: at + 1, problem } })
