@@ -43,6 +43,7 @@ fn dictionaries() -> Dictionaries {
     entry("Tür", "door"),
     reference("Pforte", "Tür"),
     reference("Oheim", "Ohm"),
+    reference("Gifte", "Gabe"),
     entry("List", "trick\nLine 9: \u{1b}[2J"),
   ]
   Dictionaries { shelf: Shelf { historical, modern } }
@@ -119,6 +120,14 @@ test "references are shown, even if they lead nowhere" {
     output = run_on("Pforthe Oheim").stdout
     expect output.contains(`Tür (modern), guessed "pforte" by th → t (cost 1), see Tür`)
     expect output.contains("Oheim: not found\n    referred to Ohm, without reaching a meaning\n")
+  })
+}
+
+test "a piece's references are shown too, if they lead nowhere" {
+  with_tool(() => {
+    output = run_on("Thürgifte").stdout
+    expect output.contains("compound of Thür + gifte\n")
+    expect output.contains("(cost 2)\n      referred to Gabe, without reaching a meaning\n")
   })
 }
 
