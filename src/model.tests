@@ -1,8 +1,10 @@
 // Compares whole searches with a slow model, in a language so small that its words often overlap.
 import ./dictionary { Entry, Sense }
 import ./glossary { Gloss }
+import ./letter
 import ./period { Year }
 import ./ranking { Reading }
+import ./report
 import ./search { Policy }
 import ./shelf { Shelf, policy_of }
 
@@ -126,6 +128,21 @@ fn ways_to_show(text: Str, is_last: Bool, drafts: [Draft]) -> List<Way> {
   best
 }
 
+// Returns what's referred to in vain by the forms that are tried before guessing stops.
+fn loose_ends_of(text: Str, is_last: Bool, drafts: [Draft]) -> Set<Text> {
+  ways = all_ways(text, is_last, drafts)
+  limit = ways.filter(way => way.dating.ends_guessing).map(way => way.cost).min()
+  var headwords = Set<Text>()
+  for (form, cost) in forms_of(text, is_last) {
+    if limit is some(most) and cost > most { continue }
+    steps = reach(form, drafts)
+    if drafts.any(draft => draft.dating is not none and steps.has(draft.headword.text)) { continue }
+    headwords.extend(steps.keys().filter(headword => headword != form))
+  }
+
+  headwords
+}
+
 fn cost_in_one_piece(text: Str, is_last: Bool, drafts: [Draft]) -> Int? {
   all_ways(text, is_last, drafts).map(way => way.cost).min()
 }
@@ -223,6 +240,37 @@ test "with enough requests, a word has just the model's meanings, as cheaply and
 ) {
   run = shelf_of(drafts).run(words.map(word => word.text()).join(" "), policy())
   for at, gloss in run.glosses { expect_gloss(gloss, words[at].text(), drafts) }
+}
+
+fn expect_loose_ends(gloss: Gloss, drafts: [Draft]) {
+  expected: List<Set<Text>> = match gloss.finding {
+    :meanings(_) => [loose_ends_of(gloss.written, true, drafts)]
+    :compound(pieces) => List.filled_by(
+      pieces.size,
+      at => loose_ends_of(pieces[at].written, at == pieces.size - 1, drafts),
+    )
+    :nothing => return
+  }
+
+  indent = if gloss.finding is :compound(_) { "      " } else { "    " }
+  var printed = List<Set<Text>>()
+  text = report.render(letter.parse(gloss.written), [gloss], policy().period)
+  for row in text.lines() {
+    headwords = row.strip_prefix("{indent}referred to ") else continue
+    printed.push(Set.of(headwords.cut_text(", without").0.split_text(", ").map(each => "{each}")))
+  }
+
+  expect printed == expected.filter(headwords => not headwords.is_empty())
+}
+
+test "each word and piece with a meaning is printed with its references that led nowhere" (
+  drafts: [Draft; 8],
+) {
+  words = Syllable.all.flat_map(front => Syllable.all.map(back => front.text + back.text))
+    + Syllable.all.map(each => "{each.text}")
+  for gloss in shelf_of(drafts).run(words.join(" "), policy()).glosses {
+    expect_loose_ends(gloss, drafts)
+  }
 }
 
 // Returns a shelf for each way to date these headwords' entries, or to leave them without meanings.
