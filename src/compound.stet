@@ -11,7 +11,7 @@ import ./ranking { Reading }
 import ./search { Policy, Search }
 
 // A piece keeps any linking letters, so "Sonnenschein" is "Sonnen" and "schein".
-pub data Piece { written: Text, readings: List<Reading> }
+pub data Piece { written: Text, readings: List<Reading>, loose_ends: List<Text> }
 
 pub spec fn letters_of(pieces: [Piece]) -> [u8] { pieces.flat_map(piece => piece.written.bytes) }
 
@@ -191,7 +191,8 @@ pub fn Splitter.pieces(self, period: Period) -> List<Piece>? {
 
     found = @reached.get(end) else panic("a split has no gaps")
     readings = found.search.readings(period)
-    pieces.insert(0, Piece { written: @word[found.start..end], readings })
+    loose_ends = found.search.loose_ends()
+    pieces.insert(0, Piece { written: @word[found.start..end], readings, loose_ends })
     end = found.start
   }
 

@@ -37,17 +37,19 @@ fn gloss_text(gloss: Gloss, period: Period) -> Text {
       out.add("    compound of {pieces.map(piece => piece.written).join(" + ")}\n")
       for piece in pieces {
         out.add("    {piece.written}\n{readings_text(piece.readings, period, "      ")}")
+        out.add(loose_ends_text(piece.loose_ends, "      "))
       }
     }
     :nothing => {}
   }
 
-  if not gloss.loose_ends.is_empty() {
-    headwords = printf.replace_control_chars(gloss.loose_ends.join(", "))
-    out.add("    referred to {headwords}, without reaching a meaning\n")
-  }
+  out + loose_ends_text(gloss.loose_ends, "    ")
+}
 
-  out
+fn loose_ends_text(loose_ends: [Text], indent: Str) -> Text {
+  if loose_ends.is_empty() { return "" }
+  headwords = printf.replace_control_chars(loose_ends.join(", "))
+  "{indent}referred to {headwords}, without reaching a meaning\n"
 }
 
 fn remark(gloss: Gloss) -> Text {

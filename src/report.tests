@@ -47,6 +47,7 @@ fn Outcome.gloss(self, word: Spelling) -> Gloss {
     :compound => :compound([word.front, word.back].map(written => Piece {
       written,
       readings: readings_of(written),
+      loose_ends: [],
     }))
   }
 
