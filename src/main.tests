@@ -154,6 +154,17 @@ test "--max-cost rules out unlikely forms" {
   })
 }
 
+test "--min-piece and --split-cost reach the search" {
+  with_tool(() => {
+    expect run_on("Giftbase", "--min-piece 4").stdout.contains("compound of Gift + base")
+    expect run_on("Giftbase", "--min-piece 5").stdout.contains("Giftbase: not found")
+
+    // Dropping the -e costs 2, and the whole word wins a tie.
+    expect run_on("Giftbase", "--allowance 2 --split-cost 1").stdout.contains(`before "gift"`)
+    expect run_on("Giftbase", "--allowance 2 --split-cost 2").stdout.contains(`before "giftbas"`)
+  })
+}
+
 test "a dictionary's text can't forge a line" {
   with_tool(() => {
     expect run_on("List").stdout.contains("1. trick\u{fffd}Line 9: \u{fffd}[2J")
