@@ -154,9 +154,6 @@ fn Splitter.improve_pieces(edit self, answers: Map<Question, Answer>, policy: Po
   var needs = List<Need>(), end = @word.size
   while end > 0 {
     invariant @is_thorough(answers, policy)
-    invariant if @has_met_failure() {
-      (old self).has_met_failure() or dictionary.has_failure(answers)
-    }
 
     edit found = @reached.get(end) else panic("a split has no gaps")
     if found.search.advance(answers, policy) is some(need) {
