@@ -7,6 +7,22 @@
   is kept between runs, so a second run pays again for what the first one learned.
 - **What's a weight?** It's taken to be a cost, as in a weighted edit distance: the lower, the
   likelier, and the costs of several rules add up.
+- **Should dates decide between splits?** Only cost does. "Staubecken" is shown as Staub + ecken,
+  marked as outside the period, even if Stau + becken costs the same and fits. Such a split also
+  ends the guessing at the whole word. Looking further would take more requests.
+- **Should a cross-reference hold up its word?** A word's other guesses and splits wait until the
+  reference has had its turn, so other words' less likely guesses can overtake them, against rule 6,
+  and leave it skipped. References could be free, but a long chain would then hold up every word.
+- **What if the allowance can't cover each word twice?** The historical dictionary gets every word
+  first. With 220 distinct words and the default of 200, the modern one is never asked, and no word
+  is finished. It could finish the first 100 words, or begin with the modern dictionary.
+- **Should a skipped word be glossed out of turn?** A search stops at the first question that it
+  can't afford. So "Hausthür" can be skipped at the guess "haustür", although "Haus" and "Thür" were
+  found elsewhere in the letter. It could go on through the answers that it has.
+- **Which marks does the transcription use?** "H[err]n" is read as three words. A broken word isn't
+  joined across a blank line or a repeated „, and "Fre-/und" stays apart while "Haus-/vnd" is joined.
+- **Should one bad entry spoil a reply?** It does, even if it's a near miss with a year out of range,
+  and so does `"entries": null`. The word is then unanswered. Such entries could be passed over.
 
 ## Rules that must always hold
 1. My letter's lines and words are shown exactly as I spelled them.
@@ -39,9 +55,11 @@
 - A meaning that an exact entry refers to ranks as exact.
 - A form's own cross-references are always followed, and further ones only from entries that have
   no meaning. Each step waits its turn as if it cost 1 more. If none reaches a meaning, the glossary
-  names them, and the search goes on.
-- A word is shown as a compound only if that's cheaper than every whole form with a meaning. Only
-  one split is shown: the first found of the cheapest. `--max-cost` applies to each piece by itself.
+  names them under the word, or under a piece of the split that's shown, and the search goes on.
+- A word is shown as a compound only if that's cheaper than every whole form that's been found.
+  Only one split is shown: the first found of the cheapest. `--max-cost` applies to each piece by
+  itself.
+- `--min-piece` holds for a piece's guessed forms too, so at 3 "Baumöhl" doesn't reach "Öl".
 - A search that's cut short shows the best that it has found, whole or split, as unfinished.
 - If a piece's meanings are all from another time, guessing at it goes on once the rest of its split
   has been found. A guess then waits its turn at what the split would cost with it.

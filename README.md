@@ -2,7 +2,7 @@
 
 Prints a line-by-line glossary of an old German letter. It looks each word up in a historical and a
 modern dictionary, tries your spelling and ending rules, follows cross-references and splits
-compounds, and always spends its next request on the likeliest question.
+compounds, and spends each request on the word whose next question is likeliest.
 
 ## Try it
 
@@ -74,20 +74,20 @@ lower case and NFC, and has to be matched whatever the headword's case. `senses`
 
 Proved, of the glosses that are handed to the printer:
 
-- The letter's lines are read unaltered, and each word's gloss carries the spelling it was given.
+- Each word's gloss carries the spelling it was given.
 - A compound's pieces, put together, are exactly that spelling.
 - A word's meanings, and each piece's, have every exact entry above every guess. Within each of the
-  two, the period's meanings come first, and those dated to another time come last. Ranking loses no
-  meaning that was found.
+  two, the period's meanings come first, and those dated to another time come last.
 - A meaning is called exact just when it was reached from the word or the piece as it's written, and
   any other is called a guess.
 - Unless a dictionary failed for that word, a guess or a compound only comes first if neither
   dictionary has a meaning for the word as it's written, or for anything that it refers to.
 - A word is only called not found if both dictionaries answered, with no meaning, for the word as
   it's written, for each form that was proposed for it, and for all that those refer to. And however
-  it's split, the same goes for one of the pieces.
+  it's split, the same goes for one of the pieces, leaving out forms shorter than `--min-piece`.
 - A word is only called skipped if the allowance is spent and the question that it names has no
   answer. None is called unanswered unless a dictionary has failed or both were given up on.
+- A word whose search has reached a meaning or a whole split is never left without a gloss.
 
 Proved, of the requests:
 
@@ -96,22 +96,24 @@ Proved, of the requests:
 
 Those proofs stop at these jobs, which are only tested:
 
-- **Dividing lines into words,** joining those that are broken across lines, finding where a letter
-  begins, and evening out capitals, the long s and accents. Drawn letters check that no letter is
-  lost.
+- **Dividing the letter into lines and words,** joining words that are broken across lines, finding
+  where a letter begins, and evening out capitals, the long s and accents. Drawn letters check that
+  no line is altered and no letter is lost.
 - **Proposing forms.** That the rules yield every form, at its least cost, is compared with a slow
   model.
-- **Reading rules and replies.** That a bad reply counts as a failure, and that an entry with
-  another headword is ignored, are tested on examples. A test also checks that the HTTP client
-  doesn't resend a call by itself.
+- **Reading options, rules and replies.** That a bad reply counts as a failure, and that an entry
+  with another headword is ignored, are tested on examples.
+- **Sending questions.** Tests check that each goes to the right dictionary, that pauses are kept,
+  and that the HTTP client doesn't resend a call by itself.
 - **Printing.** Drawn glossaries are read back for every line, word, meaning and list. Whole runs
   check the lists and the exit code against what the dictionaries were really asked.
 
 These are only tested too, mostly against a slow model of whole searches:
 
 - That every word is looked up as it's written before any guess, and that the likeliest go first.
-- When guessing stops, which meanings are shown and by what route, and their order within the groups
-  above.
+  A word's guesses wait for its cross-references, though (see the open questions in NOTES.md).
+- That the meanings shown are the dictionaries' own, with none left out, and with the right route.
+- When guessing stops, and the order of meanings within the groups above.
 - That the cheapest reading or split is found, and that every search comes to an end.
 
 Indexes and sums are checked at run time, and the proofs say nothing of a run that panics. The limits
